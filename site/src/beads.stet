@@ -1,0 +1,64 @@
+// The beads, and the count of them. Other modules can't write these fields, so however they move
+// the beads about, none is lost or counted twice.
+import shading { Vec2 }
+import ./material { Material }
+
+// The most beads that the chamber holds at once.
+pub const capacity = 400
+
+pub data Bead { material: Material, at: Vec2, velocity: Vec2, is_fallen: Bool = false }
+
+// `all` has the beads in the chamber, oldest first. `drained` counts the fallen beads that have
+// left it to make room for more.
+pub type Beads {
+  pub readonly all: List<Bead> = [],
+  pub readonly poured: Int = 0,
+  pub readonly floating: Int = 0,
+  pub readonly fallen: Int = 0,
+  drained: Int = 0,
+}
+  claim @floating + @fallen == @poured
+  // The counts are those of the beads themselves.
+  claim @floating == @all.count(bead => not bead.is_fallen)
+  claim @fallen == @all.count(bead => bead.is_fallen) + @drained
+  claim @drained >= 0 and @all.size <= capacity
+
+pub fn Beads.new() -> Beads {
+  claim result.poured == 0
+
+  Beads {}
+}
+
+// Adds a floating bead. A full chamber first drains its oldest fallen bead, and if it has none,
+// nothing is poured.
+pub fn Beads.pour(edit self, material: Material, at: Vec2, velocity: Vec2) {
+  claim @poured == old @poured + (if old @floating < capacity { 1 } else { 0 })
+
+  // Making room never costs a floating bead.
+  claim @fallen == old @fallen
+
+  if @all.size == capacity {
+    oldest = @all.find_where(bead => bead.is_fallen) else return
+    _ = @all.remove(oldest)
+    @drained += 1
+  }
+
+  @all.push(Bead { material, at, velocity })
+  @poured += 1
+  @floating += 1
+}
+
+// Records what has become of one bead. It may have landed, or been lifted again.
+pub fn Beads.update(edit self, index: Int, bead: Bead) {
+  require 0 <= index < @all.size
+  claim @poured == old @poured and @all.size == old @all.size
+  claim identical(@all[index], bead)
+
+  if bead.is_fallen != @all[index].is_fallen {
+    landed = if bead.is_fallen { 1 } else { -1 }
+    @fallen += landed
+    @floating -= landed
+  }
+
+  @all[index] = bead
+}
