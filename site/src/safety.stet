@@ -1,0 +1,85 @@
+// When a trap may be called safe. The sound's force is measured at twenty places on a small ring
+// around it, and is judged in whole numbers.
+import shading { Vec2, vec2 }
+import ./material { Material }
+
+// In millimeters. This is an eighth of a wavelength, where a standing wave pushes back hardest.
+pub const ring_radius: F32 = 1.5
+
+// Forces are counted in thousandths of a foam bead's weight.
+const foam_weight = 1000
+
+// A direction or a force. As everywhere in the chamber, y runs down.
+data Arrow { x: i32, y: i32 }
+
+// These are all the whole-numbered points that are exactly `side_length` from the origin.
+const side_length = 25
+const side_count = 20
+
+const sides: [(i32, i32); side_count] = [
+  (25, 0), (24, 7), (20, 15), (15, 20), (7, 24),
+  (0, 25), (-7, 24), (-15, 20), (-20, 15), (-24, 7),
+  (-25, 0), (-24, -7), (-20, -15), (-15, -20), (-7, -24),
+  (0, -25), (7, -24), (15, -20), (20, -15), (24, -7),
+]
+
+// The sound's force on each side, in the order of `sides`.
+type Forces = [Arrow; side_count]
+
+fn weight_of(material: Material) -> Int { material.mass * foam_weight }
+
+// Whether the force on this side, with a weight hung on it, points back into the ring.
+fn pushes_back(forces: Forces, side: Int, weight: Int) -> Bool {
+  (x, y) = sides[side]
+  Int(forces[side].x) * x + (Int(forces[side].y) + weight) * y < 0
+}
+
+fn can_hold(forces: Forces, material: Material) -> Bool {
+  claim result == (every side in 0..side_count {
+    pushes_back(forces, side, 0) and pushes_back(forces, side, weight_of(material))
+  })
+
+  for side in 0..side_count {
+    if not pushes_back(forces, side, 0) { return false }
+    if not pushes_back(forces, side, weight_of(material)) { return false }
+  }
+
+  true
+}
+
+// Only this module can make one, and the page draws its mark of safety for nothing else.
+pub type SafeTrap { pub readonly at: Vec2, pub readonly material: Material, forces: Forces }
+  claim can_hold(@forces, @material)
+
+// `force_at` gives the sound's force at a place, in foam beads' weights.
+pub fn SafeTrap.judge(at: Vec2, material: Material, force_at: fn(Vec2) -> Vec2) -> SafeTrap? {
+  var forces: Forces = [Arrow { x: 0, y: 0 }; side_count]
+  for side, (x, y) in sides {
+    offset = vec2(F32(x), F32(y)) * (ring_radius / side_length)
+    forces[side] = try in_whole_numbers(force_at(at + offset))
+  }
+
+  if not can_hold(forces, material) { return none }
+  SafeTrap { at, material, forces }
+}
+
+// A force that isn't a number, or is too large to count, makes its trap unsafe.
+fn in_whole_numbers(force: Vec2) -> Arrow? {
+  scaled = force * foam_weight
+  Arrow { x: try i32.of(try scaled.x.to_int()), y: try i32.of(try scaled.y.to_int()) }
+}
+
+// The harm that the rule is there to prevent: a bead sliding out of a marked trap, or sinking
+// through it.
+pub proof fn has_no_way_out(trap: SafeTrap) {
+  spec right = trap.forces[0]
+  spec below = trap.forces[5]
+  spec left = trap.forces[10]
+  spec above = trap.forces[15]
+  claim right.x < 0 and left.x > 0 and above.y > 0
+  claim -Int(below.y) > trap.material.mass * 1000
+}
+
+pub proof fn bears_lighter_beads(trap: SafeTrap, other: Material) {
+  claim if other.mass <= trap.material.mass { can_hold(trap.forces, other) }
+}
