@@ -1,0 +1,28 @@
+// The parts that a tinkerer arranges. Lengths are in millimeters from the middle of the chamber,
+// and y runs down.
+import shading { Vec2, clamp }
+import ./timing { Step }
+
+pub const speaker_radius: F32 = 2.6
+
+// `facing` is 1.0 long.
+pub data Speaker { at: Vec2, facing: Vec2, step: Step = 0 }
+
+// A flat plate, which echoes from both faces. Its ends are never at the same place.
+pub data Reflector { from: Vec2, to: Vec2 }
+
+pub data Rig { speakers: List<Speaker> = [], reflectors: List<Reflector> = [] }
+
+pub fn Reflector.center(self) -> Vec2 { (@from + @to) / 2 }
+pub fn Reflector.length(self) -> F32 { (@to - @from).length() }
+pub fn Reflector.along(self) -> Vec2 { (@to - @from) / @length() }
+
+pub fn Reflector.nearest_point(self, at: Vec2) -> Vec2 {
+  @from + @along() * clamp((at - @from).dot(@along()), 0, @length())
+}
+
+// Where a place appears to be in the plate, as in a mirror.
+pub fn Reflector.mirrored(self, at: Vec2) -> Vec2 {
+  normal = @along().perpendicular()
+  at - normal * (2 * (at - @from).dot(normal))
+}
