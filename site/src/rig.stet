@@ -3,7 +3,10 @@
 import shading { Vec2, clamp }
 import ./timing { Step }
 
-pub const speaker_radius: F32 = 2.6
+pub const speaker_radius: F32 = 2.3
+
+// Half of a reflector's thickness.
+pub const plate_radius: F32 = 0.7
 
 // `facing` is 1.0 long.
 pub data Speaker { at: Vec2, facing: Vec2, step: Step = 0 }

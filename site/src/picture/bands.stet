@@ -1,0 +1,74 @@
+// The sound's pressure, drawn as soft bands of light inside the chamber's case.
+import gpu
+import graphics { RenderPass, Texture }
+import shading { Rgb, Vec2, abs, exp, rgb, rgba, smoothstep, vec2 }
+import ../chamber
+import ../rig { Rig }
+import ../sound
+import ./shapes { coverage, rounded_box }
+
+// There are 24 samples to a wavelength. They hold phasors, which blend smoothly, so the quiet lines
+// stay sharp however large the picture is.
+const columns = 360
+const rows = 220
+
+const room = rgb(0.0037, 0.0044, 0.009)
+const brass = rgb(0.42, 0.27, 0.11)
+const felt = rgb(0.008, 0.016, 0.024)
+
+// `shown` is the rig whose sound is in the texture.
+pub type Bands { pressure: Texture, shown: Rig = Rig {} }
+
+pub fn Bands.new() -> Bands {
+  Bands { pressure: graphics.create_writable_texture(columns, rows) }
+}
+
+pub fn Bands.update(edit self, rig: Rig) {
+  if rig == @shown { return }
+  @shown = rig
+  (speakers, reflectors) = (gpu.Buffer.of(rig.speakers), gpu.Buffer.of(rig.reflectors))
+  @pressure.fill((column, row) => {
+    uv = (vec2(F32(column), F32(row)) + 0.5) / vec2(columns, rows)
+    at = chamber.center + (uv - 0.5) * chamber.size
+    pressure = sound.listen(speakers.items(), reflectors.items(), at).pressure
+    rgba(pressure.x, pressure.y, 0, 1)
+  })
+}
+
+pub fn Bands.draw(self, edit pass: RenderPass, pixel_size: F32) {
+  pass.fill(pixel => {
+    at = pixel.position_2d()
+    pressure = @pressure.sample((at - chamber.center) / chamber.size + 0.5).rg()
+    air = back_wall(at, pixel_size) + glow(pressure.length())
+    inside = air.mix(tray(at), smoothstep(chamber.tray_top - 0.3, chamber.tray_top, at.y))
+    encased(inside, at, pixel_size)
+  })
+}
+
+// Faint sound is a deep blue, which warms through violet to rose as it grows louder.
+fn glow(loudness: F32) -> Rgb {
+  level = 1 - exp(-loudness * 1.0)
+  rgb(0.006, 0.04, 0.17) * smoothstep(0, 0.62, level)
+    + rgb(0.11, 0.012, 0.17) * smoothstep(0.36, 0.85, level)
+    + rgb(0.62, 0.14, -0.04) * smoothstep(0.64, 1.05, level)
+}
+
+// The wall has a faint dot at every wavelength.
+fn back_wall(at: Vec2, pixel_size: F32) -> Rgb {
+  from_dot = at - (at / sound.wavelength).map(shading.round) * sound.wavelength
+  rgb(0.002, 0.003, 0.009) + rgb(0.01, 0.015, 0.03) * coverage(from_dot.length() - 0.16, pixel_size)
+}
+
+fn tray(at: Vec2) -> Rgb {
+  depth = abs(at.y - chamber.tray_top)
+  felt * (0.45 + depth * 0.1 + 2.5 * exp(-depth * 4))
+}
+
+// Puts a brass rim around the chamber, and the dark room around that.
+fn encased(inside: Rgb, at: Vec2, pixel_size: F32) -> Rgb {
+  edge = rounded_box(at - chamber.center, chamber.size / 2, 2)
+  sheen = 0.4 + 0.25 * shading.sin(at.x * 0.035 - at.y * 0.03 + 2.4)
+  rim = brass * sheen * (1.2 - abs(edge - 0.35) * 1.6)
+  shaded = inside * (0.55 + 0.45 * smoothstep(0, -5, edge))
+  shaded.mix(rim, coverage(-edge, pixel_size)).mix(room, coverage(0.7 - edge, pixel_size))
+}

@@ -1,0 +1,25 @@
+// Draws the world, from back to front.
+import browser
+import graphics { Frame }
+import shading { vec2 }
+import ../chamber
+import ../world { World }
+import ./bands { Bands }
+import ./hardware
+
+// What's kept on the GPU between frames. All of it can be made again from the World.
+pub type Picture { bands: Bands }
+
+pub fn Picture.new() -> Picture { Picture { bands: Bands() } }
+
+pub fn Picture.draw(edit self, canvas: HTMLCanvasElement, world: World) {
+  @bands.update(world.rig)
+  frame = Frame.new(canvas)
+  camera = chamber.camera(vec2(F32(frame.width), F32(frame.height)))
+  pixel_size = camera.size.y / F32(frame.height)
+  frame.render_to_screen(shading.black, (edit pass) => {
+    pass.camera = camera
+    @bands.draw(edit pass, pixel_size)
+    hardware.draw(edit pass, world.rig, pixel_size)
+  })
+}

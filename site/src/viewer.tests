@@ -1,0 +1,44 @@
+// Helpers for the page's tests, which name places in the chamber's millimeters.
+import test_tabs { BrowserTab, TestColor, css, open_blank_tab, wait }
+
+pub fn open_chamber() -> BrowserTab {
+  tab = open_blank_tab()
+  tab.add_gpu()
+  tab.resize(960, 720)
+  tab.visit("/")
+  tab.set_gpu_drawing(false)
+  tab
+}
+
+// The GPU is drawn in software, so it only draws just before a test looks.
+pub fn draw(tab: BrowserTab) {
+  tab.set_gpu_drawing(true)
+  wait(35ms)
+  tab.set_gpu_drawing(false)
+}
+
+// This doesn't use the page's camera, so that a mistake there can't hide itself.
+fn on_canvas(tab: BrowserTab, x: F64, y: F64) -> (F64, F64) {
+  box = tab.bounding_box(css("canvas"))
+  scale = min(box.width / 186, box.height / 116)
+  (box.width / 2 + x * scale, box.height / 2 + (y - 4) * scale)
+}
+
+pub fn color_at(tab: BrowserTab, x: F64, y: F64) -> TestColor {
+  (left, top) = on_canvas(tab, x, y)
+  tab.color_at(css("canvas"), left, top)
+}
+
+pub fn choose_layout(tab: BrowserTab, label: Str) {
+  tab.click("Layout")
+  tab.click(test_tabs.role(:option, label))
+}
+
+pub fn is_dark(color: TestColor) -> Bool { color.r < 45 and color.g < 45 and color.b < 70 }
+
+pub fn is_rose(color: TestColor) -> Bool {
+  color.r > 140 and color.r > color.g + 50 and color.b > 120
+}
+
+pub fn is_brass(color: TestColor) -> Bool { color.r > 100 and color.r > color.g > color.b }
+pub fn is_steel(color: TestColor) -> Bool { 110 < color.r < color.b < color.r + 35 }
