@@ -19,6 +19,9 @@ header {
 
 h1 { margin: 0; font: italic 400 1.5rem Georgia, serif; color: #ecd9b4; }
 
+.tally { margin: 0; color: var(--muted-foreground); white-space: nowrap; }
+.tally b { font-size: 1.25rem; font-variant-numeric: tabular-nums; color: var(--foreground); }
+
 .stage { position: relative; flex: 1; min-height: 12rem; display: grid; place-items: center; }
 .stage .alert { position: relative; }
 canvas { position: absolute; inset: 0; width: 100%; height: 100%; touch-action: none; }

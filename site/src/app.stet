@@ -1,10 +1,15 @@
-// The page: it finds a GPU, and draws the world on each frame.
+// The page: it finds a GPU, steps the world at a steady rate, and draws it on each frame.
 import browser
 import gpu
 import graphics
+import site
 import ./controls
 import ./picture/picture { Picture }
 import ./session
+import ./world { steps_per_second }
+
+// Adding up the waves is most of a frame's work, and it's several times quicker as Wasm.
+const config = site.Config { wasm: ["site/src/motion"] }
 
 var screen: HTMLCanvasElement? = none
 var has_gpu: Bool? = none
@@ -26,8 +31,18 @@ task play {
   run while @has_gpu == true and @screen is some(canvas)
 
   var painter = Picture()
+  var last_frame = await Window.next_frame(), steps_due = 0.25
   loop {
-    _ = await Window.next_frame()
+    now = await Window.next_frame()
+
+    // A hidden tab gets no frames, and a slow machine too few, so the catching up is limited.
+    steps_due = min(steps_due + (now - last_frame) / 1000 * steps_per_second, 3.25)
+    last_frame = now
+    while steps_due >= 1 {
+      session.step()
+      steps_due -= 1
+    }
+
     graphics.resize_to_display(canvas)
     painter.draw(canvas, session.world)
   }

@@ -11,7 +11,7 @@ test "the chamber shows speakers, and loud bands around each quiet spot" {
   draw(tab)
   for x in [-46.0, 0.0, 46.0] {
     expect is_rose(color_at(tab, x, -3)) and is_rose(color_at(tab, x, 3))
-    expect is_dark(color_at(tab, x, 0))
+    expect is_dark(color_at(tab, x + 9, 0))
   }
 
   // Each bank's horns point into the chamber.
@@ -26,6 +26,17 @@ test "another layout shows its reflector, and the shadow behind it" {
   draw(tab)
   expect is_steel(color_at(tab, 10, 20))
   expect is_dark(color_at(tab, -24, 30))
+}
+
+test "rows of each kind of bead float between the bands, and are counted" {
+  set_time_limit(120s)
+  tab = open_chamber()
+  wait(1500ms)
+  draw(tab)
+  expect viewer.shows_near(tab, 0, 0.2, viewer.is_glass)
+  expect viewer.shows_near(tab, 0, 6.5, viewer.is_wood)
+  expect viewer.shows_near(tab, 0, -12.5, viewer.is_foam)
+  expect tab.texts(css(".tally")) == ["126 floating + 0 fallen = 126 poured"]
 }
 
 test "a browser with no GPU is told so" {

@@ -6,6 +6,7 @@ import ./session
 pub view Header() {
   <header>
     <h1>"Beads on Silent Sound"</h1>
+    <Tally/>
     <div class="row">
       <menus.Select aria-label="Layout">
         view label() { {session.layout.label} }
@@ -17,4 +18,12 @@ pub view Header() {
       </menus.Select>
     </div>
   </header>
+}
+
+view Tally() {
+  <p class="tally">
+    <b>{session.world.beads.floating}</b>" floating + "
+    <b>{session.world.beads.fallen}</b>" fallen = "
+    <b>{session.world.beads.poured}</b>" poured"
+  </p>
 }

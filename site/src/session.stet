@@ -3,9 +3,11 @@ import ./layouts { Layout }
 import ./world { World }
 
 pub var layout = Layout.banks
-pub var world = World(:banks)
+pub var world = World.stocked(:banks)
+
+pub fn step() { @world.step() }
 
 pub fn start_over(chosen: Layout) {
   @layout = chosen
-  @world = World(chosen)
+  @world = World.stocked(chosen)
 }

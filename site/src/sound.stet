@@ -13,7 +13,7 @@ pub const wavelength: F32 = 12
 const wavenumber: F32 = tau / wavelength
 
 // This scales the force to foam beads' weights.
-const strength: F32 = 13
+const strength: F32 = 9
 
 // `sway_x` and `sway_y` are the air's motion. `stretch` and `shear` say how those change along x,
 // which with the pressure is enough to tell how they change along y too.
@@ -63,7 +63,8 @@ fn Sound.add_wave(edit self, path: Vec2, loudness: F32, step: timing.Step) {
 fn beam(speaker: Speaker, toward: Vec2) -> F32 {
   path = toward - speaker.at
   ahead = max(path.dot(speaker.facing), 0) / (path.length() + 0.001)
-  ahead * ahead * ahead
+  squared = ahead * ahead
+  squared * squared * ahead
 }
 
 // How much of a wave gets past the plates between two places.
@@ -99,6 +100,12 @@ pub fn Sound.force(self) -> Vec2 {
     @sway_x.cross(@shear) + @sway_y.cross(@pressure - @stretch),
   )
   (from_pressure - from_sway * 1.5) * (2 * wavenumber * strength)
+}
+
+// About the most that the force changes in a millimeter, around here.
+pub fn Sound.stiffness(self) -> F32 {
+  energy = @pressure.length_squared() + @sway_x.length_squared() + @sway_y.length_squared()
+  energy * (5 * wavenumber * wavenumber * strength)
 }
 
 pub fn force_at(rig: Rig, at: Vec2) -> Vec2 { listen(rig.speakers, rig.reflectors, at).force() }

@@ -29,6 +29,11 @@ pub fn color_at(tab: BrowserTab, x: F64, y: F64) -> TestColor {
   tab.color_at(css("canvas"), left, top)
 }
 
+// Looks along a bead's width, since a row's beads may lie anywhere along it.
+pub fn shows_near(tab: BrowserTab, x: F64, y: F64, is_wanted: fn(TestColor) -> Bool) -> Bool {
+  [0.0, -0.5, 0.5, -1.0, 1.0].any(aside => is_wanted(color_at(tab, x + aside, y)))
+}
+
 pub fn choose_layout(tab: BrowserTab, label: Str) {
   tab.click("Layout")
   tab.click(test_tabs.role(:option, label))
@@ -42,3 +47,6 @@ pub fn is_rose(color: TestColor) -> Bool {
 
 pub fn is_brass(color: TestColor) -> Bool { color.r > 100 and color.r > color.g > color.b }
 pub fn is_steel(color: TestColor) -> Bool { 110 < color.r < color.b < color.r + 35 }
+pub fn is_foam(color: TestColor) -> Bool { color.r > 190 and color.g > 190 and color.b > 180 }
+pub fn is_wood(color: TestColor) -> Bool { color.r > 180 and color.g > 110 and color.b < 100 }
+pub fn is_glass(color: TestColor) -> Bool { color.r < 100 and color.b > color.g > 130 }

@@ -1,12 +1,72 @@
 // Everything in the chamber, and how it changes. Nothing here needs a GPU or a page.
+import random
+import shading { Vec2, vec2 }
+import ./beads { Beads }
 import ./layouts { Layout }
+import ./material { Material }
+import ./motion
 import ./rig { Rig }
+import ./sound { wavelength }
 import ./steering { Focus }
 
-pub type World { pub rig: Rig, pub foci: List<Focus> }
+pub const steps_per_second = 60
+pub const step_seconds: F32 = 1.0 / 60.0
 
+// `timed` has the rig and the foci as they were when the timings were last worked out.
+pub type World {
+  pub rig: Rig,
+  pub foci: List<Focus>,
+  pub readonly beads: Beads = Beads(),
+  timed: (Rig, List<Focus>) = (Rig {}, []),
+  rng: random.Rng = random.new(1),
+}
+
+// A world with no beads in it.
 pub fn World.new(layout: Layout) -> World {
   var world = World { rig: layout.rig(), foci: layout.foci() }
-  steering.retime(edit world.rig, world.foci)
+  world.retime()
   world
+}
+
+pub fn World.stocked(layout: Layout) -> World {
+  var world = World(layout)
+  if layout == :empty { return world }
+  for focus in layout.foci() { world.stock(focus) }
+  world
+}
+
+// Scatters beads along a ladder, with the heaviest where it's strongest.
+fn World.stock(edit self, focus: Focus) {
+  for rung in -4..=4 {
+    material: Material = match rung.abs() {
+      0 => :glass
+      1 => :wood
+      else => :foam
+    }
+
+    at = focus.at + focus.axis * (F32(rung) * wavelength / 2)
+    count = [4, 5, 6, 5, 3][rung.abs()]
+
+    // A rung may be too faint to use, or behind a reflector.
+    grip = sound.listen(@rig.speakers, @rig.reflectors, at).sway(focus.axis).length()
+    if grip < 0.6 { continue }
+    for k in 0..count {
+      @pour(material, at + focus.axis.perpendicular() * ((F32(k) - F32(count - 1) / 2) * 2.4))
+    }
+  }
+}
+
+pub fn World.pour(edit self, material: Material, at: Vec2) {
+  (x, y) = @rng.normal32_pair()
+  @beads.pour(material, at + vec2(x, y) * 0.2, vec2(x, y) * 5)
+}
+
+pub fn World.step(edit self) {
+  if @timed.0 != @rig or @timed.1 != @foci { @retime() }
+  motion.step(edit @beads, @rig, step_seconds)
+}
+
+fn World.retime(edit self) {
+  steering.retime(edit @rig, @foci)
+  @timed = (@rig, @foci)
 }

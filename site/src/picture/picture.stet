@@ -5,6 +5,7 @@ import shading { vec2 }
 import ../chamber
 import ../world { World }
 import ./bands { Bands }
+import ./beadwork
 import ./hardware
 
 // What's kept on the GPU between frames. All of it can be made again from the World.
@@ -21,5 +22,6 @@ pub fn Picture.draw(edit self, canvas: HTMLCanvasElement, world: World) {
     pass.camera = camera
     @bands.draw(edit pass, pixel_size)
     hardware.draw(edit pass, world.rig, pixel_size)
+    beadwork.draw(edit pass, world.beads.all, pixel_size)
   })
 }

@@ -1,0 +1,53 @@
+import ./layouts { Layout }
+import ./material { Material }
+import ./steering { Focus }
+
+fn run(edit beads: Beads, bench: Rig, seconds: Int) {
+  for _ in 0..seconds * 60 { step(edit beads, bench, 1.0 / 60.0) }
+}
+
+test "in silence a bead falls to the bottom of the tray, and stays between the walls" {
+  var beads = Beads()
+  beads.pour(each(Material.foam, :glass), vec2(80, -40), vec2(150, -150))
+  run(edit beads, Rig {}, 6)
+  expect (beads.floating, beads.fallen) == (0, 1)
+  expect beads.all[0].at.y.is_near(58.1, 0.01) and beads.all[0].at.x <= 89.1
+}
+
+test "beads that are poured near a trap gather into a level row, and come to rest" {
+  var bench = Layout.banks.rig(), beads = Beads()
+  steering.retime(edit bench, [Focus { at: vec2(20, 5) }])
+  for k in 0..5 {
+    beads.pour(:foam, vec2(14 + F32(k) * 3, 4 + F32(k % 3)), Vec2.zero())
+  }
+
+  run(edit beads, bench, 3)
+  for k, bead in beads.all.sorted_by(bead => bead.at.x) {
+    expect (bead.at - vec2(20 + F32(k - 2) * 1.8, 5)).length() < 0.4
+    expect bead.velocity.length() < 5
+  }
+}
+
+test "a reflector catches even the fastest bead, which has then fallen" {
+  var beads = Beads()
+  beads.pour(:glass, vec2(0, each(-9.0, -8.5, -8.0)), vec2(0, 900))
+  run(edit beads, Rig { reflectors: [Reflector { from: vec2(-9, 0), to: vec2(9, 0) }] }, 2)
+  expect beads.fallen == 1 and beads.all[0].at.y.is_near(-1.6, 0.05)
+}
+
+test "a full chamber's beads, poured on one spot, all settle in the tray" {
+  var beads = Beads()
+  for k in 0..400 { beads.pour(Material.all[k % 3], vec2(-85, 40), Vec2.zero()) }
+  run(edit beads, Rig {}, 6)
+  expect beads.fallen == 400
+  expect beads.all.all(bead => bead.at.x.abs() < 89.2 and bead.at.y < 58.2)
+}
+
+test "a bead comes to rest even in the tightest trap that a ring can make" {
+  var bench = Layout.ring.rig(), beads = Beads()
+  for edit speaker in bench.speakers { speaker.at = speaker.at * 0.5 }
+  steering.retime(edit bench, [Focus { at: Vec2.zero() }])
+  beads.pour(:foam, vec2(0.3, 0.3), Vec2.zero())
+  run(edit beads, bench, 4)
+  expect beads.all[0].at.length() < 0.1 and beads.all[0].velocity.length() < 1
+}
