@@ -9,7 +9,7 @@ import ./session
 import ./world { steps_per_second }
 
 // Adding up the waves is most of a frame's work, and it's several times quicker as Wasm.
-const config = site.Config { wasm: ["site/src/motion"] }
+const config = site.Config { wasm: ["site/src/motion", "site/src/traps"] }
 
 var screen: HTMLCanvasElement? = none
 var has_gpu: Bool? = none

@@ -28,7 +28,7 @@ test "another layout shows its reflector, and the shadow behind it" {
   expect is_dark(color_at(tab, -24, 30))
 }
 
-test "rows of each kind of bead float between the bands, and are counted" {
+test "rows of each kind of bead float in marked traps, and are counted" {
   set_time_limit(120s)
   tab = open_chamber()
   wait(1500ms)
@@ -36,6 +36,7 @@ test "rows of each kind of bead float between the bands, and are counted" {
   expect viewer.shows_near(tab, 0, 0.2, viewer.is_glass)
   expect viewer.shows_near(tab, 0, 6.5, viewer.is_wood)
   expect viewer.shows_near(tab, 0, -12.5, viewer.is_foam)
+  expect [10.9, 11.1, 11.3, 11.5].any(y => viewer.shows_near(tab, 0, y, viewer.is_mint))
   expect tab.texts(css(".tally")) == ["126 floating + 0 fallen = 126 poured"]
 }
 

@@ -13,6 +13,8 @@ pub const size = vec2(2 * half_width, tray_bottom - ceiling)
 
 const margin: F32 = 6
 
+pub fn is_in_air(at: Vec2) -> Bool { at.x.abs() < half_width and ceiling < at.y < tray_top }
+
 // Shows the whole chamber, as large as it fits on a canvas of this size.
 pub fn camera(canvas: Vec2) -> Camera2d {
   pixels = canvas.max(vec2(1, 1))

@@ -10,7 +10,7 @@ pub const ring_radius: F32 = 1.5
 const foam_weight = 1000
 
 // A direction or a force. As everywhere in the chamber, y runs down.
-data Arrow { x: i32, y: i32 }
+pub data Arrow { x: i32, y: i32 }
 
 // These are all the whole-numbered points that are exactly `side_length` from the origin.
 const side_length = 25
@@ -23,44 +23,60 @@ const sides: [(i32, i32); side_count] = [
   (0, -25), (7, -24), (15, -20), (20, -15), (24, -7),
 ]
 
+type Side = Int where 0 <= it < side_count
+
 // The sound's force on each side, in the order of `sides`.
-type Forces = [Arrow; side_count]
+pub type Forces = [Arrow; side_count]
 
-fn weight_of(material: Material) -> Int { material.mass * foam_weight }
-
-// Whether the force on this side, with a weight hung on it, points back into the ring.
-fn pushes_back(forces: Forces, side: Int, weight: Int) -> Bool {
+// How hard the force on one side points back into the ring, with a weight hung on it. The answer is
+// scaled by `side_length`.
+fn inward(forces: Forces, side: Side, weight: i32) -> Int {
   (x, y) = sides[side]
-  Int(forces[side].x) * x + (Int(forces[side].y) + weight) * y < 0
+  -(Int(forces[side].x) * x + (Int(forces[side].y) + weight) * y)
 }
 
+// Every side has to push back, both with the bead's weight and without it. A bead can swing out
+// past a side that barely does, so each must have a third of that weight to spare.
 fn can_hold(forces: Forces, material: Material) -> Bool {
-  claim result == (every side in 0..side_count {
-    pushes_back(forces, side, 0) and pushes_back(forces, side, weight_of(material))
-  })
+  claim result == (every side in 0..side_count { is_firm(forces, side, material) })
 
   for side in 0..side_count {
-    if not pushes_back(forces, side, 0) { return false }
-    if not pushes_back(forces, side, weight_of(material)) { return false }
+    if not is_firm(forces, side, material) { return false }
   }
 
   true
+}
+
+fn is_firm(forces: Forces, side: Side, material: Material) -> Bool {
+  weight = i32(material.mass * foam_weight)
+  3 * min(inward(forces, side, 0), inward(forces, side, weight)) >= weight * side_length
 }
 
 // Only this module can make one, and the page draws its mark of safety for nothing else.
 pub type SafeTrap { pub readonly at: Vec2, pub readonly material: Material, forces: Forces }
   claim can_hold(@forces, @material)
 
+pub fn SafeTrap.judge(reading: Reading, material: Material) -> SafeTrap? {
+  claim (result is not none) == can_hold(reading.forces, material)
+  claim if result is some(trap) {
+    identical(trap.at, reading.at) and trap.forces == reading.forces and trap.material == material
+  }
+
+  if not can_hold(reading.forces, material) { return none }
+  SafeTrap { at: reading.at, material, forces: reading.forces }
+}
+
+pub data Reading { at: Vec2, forces: Forces }
+
 // `force_at` gives the sound's force at a place, in foam beads' weights.
-pub fn SafeTrap.judge(at: Vec2, material: Material, force_at: fn(Vec2) -> Vec2) -> SafeTrap? {
+pub fn measure(at: Vec2, force_at: fn(Vec2) -> Vec2) -> Reading? {
   var forces: Forces = [Arrow { x: 0, y: 0 }; side_count]
   for side, (x, y) in sides {
     offset = vec2(F32(x), F32(y)) * (ring_radius / side_length)
     forces[side] = try in_whole_numbers(force_at(at + offset))
   }
 
-  if not can_hold(forces, material) { return none }
-  SafeTrap { at, material, forces }
+  Reading { at, forces }
 }
 
 // A force that isn't a number, or is too large to count, makes its trap unsafe.
@@ -76,6 +92,7 @@ pub proof fn has_no_way_out(trap: SafeTrap) {
   spec below = trap.forces[5]
   spec left = trap.forces[10]
   spec above = trap.forces[15]
+  claim every side, (x, y) in sides { trap.forces[side].x * x + trap.forces[side].y * y < 0 }
   claim right.x < 0 and left.x > 0 and above.y > 0
   claim -Int(below.y) > trap.material.mass * 1000
 }

@@ -2,7 +2,8 @@ const center = vec2(40, 30)
 
 // `force` is given the offset from the trap's center.
 fn is_safe(material: Material, force: fn(Vec2) -> Vec2) -> Bool {
-  SafeTrap.judge(center, material, at => force(at - center)) is not none
+  reading = measure(center, at => force(at - center)) else return false
+  SafeTrap.judge(reading, material) is not none
 }
 
 test "a bowl is safe for just the beads that it can bear" {
@@ -21,6 +22,11 @@ test "silence, an updraft, a trough and a saddle aren't safe" {
   expect not is_safe(:foam, _ => vec2(0, -50))
   expect not is_safe(:foam, offset => offset * vec2(0, -50))
   expect not is_safe(:foam, offset => offset * vec2(5, -50))
+}
+
+test "a strong trap with feeble sides is safe only for a light bead" {
+  expect is_safe(:foam, offset => offset * vec2(-0.5, -50))
+  expect not is_safe(:wood, offset => offset * vec2(-0.5, -50))
 }
 
 test "a leak on any one side is enough to make a trap unsafe" {

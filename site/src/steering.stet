@@ -6,10 +6,22 @@ import ./timing { Step }
 
 const most_rounds = 8
 
+// Past this many rungs from its focus, a ladder is too faint to count on.
+pub const rungs_each_way = 4
+
 // A place where the speakers are asked for a trap. Their waves should cancel there while the air
 // sways as hard as it can along `axis`. More quiet spots then line up along that axis, every half
 // wavelength, like the rungs of a ladder.
 pub data Focus { at: Vec2, axis: Vec2 = vec2(0, 1) }
+
+// Where a rung should be, counting from the focus. Waves stretch a little as they pass through one.
+pub fn Focus.rung(self, number: Int) -> Vec2 {
+  @at + @axis * (F32(number) * sound.wavelength * 0.53)
+}
+
+pub fn Focus.rungs(self) -> List<Vec2> {
+  List.filled_by(2 * rungs_each_way + 1, k => @rung(k - rungs_each_way))
+}
 
 // What reaches one focus, from one speaker or from all of them.
 data Arrival { pressure: Vec2 = Vec2.zero(), sway: Vec2 = Vec2.zero() }

@@ -1,8 +1,8 @@
 import ./layouts { Layout }
-import ./safety { SafeTrap }
+import ./traps
 
 fn holds_glass(bench: Rig, at: Vec2) -> Bool {
-  SafeTrap.judge(at, :glass, place => sound.force_at(bench, place)) is not none
+  traps.find_safe(bench, [Focus { at }], [], :glass).any(trap => (trap.at - at).length() < 0.5)
 }
 
 test "a trap that bears glass can be put anywhere between the banks" {

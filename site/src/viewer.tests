@@ -50,3 +50,7 @@ pub fn is_steel(color: TestColor) -> Bool { 110 < color.r < color.b < color.r + 
 pub fn is_foam(color: TestColor) -> Bool { color.r > 190 and color.g > 190 and color.b > 180 }
 pub fn is_wood(color: TestColor) -> Bool { color.r > 180 and color.g > 110 and color.b < 100 }
 pub fn is_glass(color: TestColor) -> Bool { color.r < 100 and color.b > color.g > 130 }
+
+pub fn is_mint(color: TestColor) -> Bool {
+  color.g > 120 and color.g > color.r + 20 and color.g > color.b
+}

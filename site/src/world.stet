@@ -6,16 +6,20 @@ import ./layouts { Layout }
 import ./material { Material }
 import ./motion
 import ./rig { Rig }
-import ./sound { wavelength }
-import ./steering { Focus }
+import ./safety { SafeTrap }
+import ./sound
+import ./steering { Focus, rungs_each_way }
+import ./traps
 
 pub const steps_per_second = 60
 pub const step_seconds: F32 = 1.0 / 60.0
 
-// `timed` has the rig and the foci as they were when the timings were last worked out.
+// `jar` is the kind of bead that's chosen for pouring. `timed` has the rig and the foci as they
+// were when the timings were last worked out.
 pub type World {
   pub rig: Rig,
   pub foci: List<Focus>,
+  pub jar: Material = :foam,
   pub readonly beads: Beads = Beads(),
   timed: (Rig, List<Focus>) = (Rig {}, []),
   rng: random.Rng = random.new(1),
@@ -37,14 +41,14 @@ pub fn World.stocked(layout: Layout) -> World {
 
 // Scatters beads along a ladder, with the heaviest where it's strongest.
 fn World.stock(edit self, focus: Focus) {
-  for rung in -4..=4 {
+  for rung in -rungs_each_way..=rungs_each_way {
     material: Material = match rung.abs() {
       0 => :glass
       1 => :wood
       else => :foam
     }
 
-    at = focus.at + focus.axis * (F32(rung) * wavelength / 2)
+    at = focus.rung(rung)
     count = [4, 5, 6, 5, 3][rung.abs()]
 
     // A rung may be too faint to use, or behind a reflector.
@@ -65,6 +69,8 @@ pub fn World.step(edit self) {
   if @timed.0 != @rig or @timed.1 != @foci { @retime() }
   motion.step(edit @beads, @rig, step_seconds)
 }
+
+pub fn World.safe_traps(self) -> List<SafeTrap> { traps.find_safe(@rig, @foci, @beads.all, @jar) }
 
 fn World.retime(edit self) {
   steering.retime(edit @rig, @foci)

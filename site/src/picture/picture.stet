@@ -7,6 +7,7 @@ import ../world { World }
 import ./bands { Bands }
 import ./beadwork
 import ./hardware
+import ./marks
 
 // What's kept on the GPU between frames. All of it can be made again from the World.
 pub type Picture { bands: Bands }
@@ -22,6 +23,7 @@ pub fn Picture.draw(edit self, canvas: HTMLCanvasElement, world: World) {
     pass.camera = camera
     @bands.draw(edit pass, pixel_size)
     hardware.draw(edit pass, world.rig, pixel_size)
+    marks.draw(edit pass, world.safe_traps().map(marks.of_safety), pixel_size)
     beadwork.draw(edit pass, world.beads.all, pixel_size)
   })
 }
