@@ -25,3 +25,13 @@ h1 { margin: 0; font: italic 400 1.5rem Georgia, serif; color: #ecd9b4; }
 .stage { position: relative; flex: 1; min-height: 12rem; display: grid; place-items: center; }
 .stage .alert { position: relative; }
 canvas { position: absolute; inset: 0; width: 100%; height: 100%; touch-action: none; }
+
+footer { display: grid; gap: 0.4rem; padding: 0 1rem 0.6rem; }
+.tools { display: flex; flex-wrap: wrap; justify-content: center; gap: 0.4rem 0.75rem; }
+.tools [aria-pressed="true"] { color: #ffe2ad; background: #43351f; }
+.hint { margin: 0; text-align: center; }
+
+.bead { width: 0.8rem; height: 0.8rem; border-radius: 50%; box-shadow: inset -2px -2px 3px #0006; }
+.bead-foam { background: #f9f7f1; }
+.bead-wood { background: #f9ad4b; }
+.bead-glass { background: #30cbe1; }

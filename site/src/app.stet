@@ -6,6 +6,7 @@ import site
 import ./controls
 import ./picture/picture { Picture }
 import ./session
+import ./toolbar
 import ./world { steps_per_second }
 
 // Adding up the waves is most of a frame's work, and it's several times quicker as Wasm.
@@ -44,7 +45,7 @@ task play {
     }
 
     graphics.resize_to_display(canvas)
-    painter.draw(canvas, session.world)
+    painter.draw(canvas, session.world, session.hand)
   }
 }
 
@@ -56,10 +57,16 @@ view Page() {
         role="img"
         aria-label="A chamber in which tiny speakers hold rows of beads in midair, between glowing bands of sound."
         on.mount={@screen = element}
+        on.pointerdown={session.press(event)}
+        on.pointermove={session.move(event)}
+        on.pointerup={session.release(event)}
+        on.pointercancel={session.release(event)}
+        on.pointerleave={session.leave(event)}
       ></canvas>
       if @has_gpu == false {
         <p class="alert">"This page needs a browser with WebGPU."</p>
       }
     </div>
+    <toolbar.Toolbar/>
   </main>
 }

@@ -1,6 +1,6 @@
 import test_tabs { css, open_tab, wait }
 import ./viewer {
-  choose_layout, color_at, draw, is_brass, is_dark, is_rose, is_steel, open_chamber,
+  choose_layout, color_at, draw, is_brass, is_dark, is_rose, is_steel, open_chamber, point_at,
 }
 
 with test_tabs
@@ -38,6 +38,41 @@ test "rows of each kind of bead float in marked traps, and are counted" {
   expect viewer.shows_near(tab, 0, -12.5, viewer.is_foam)
   expect [10.9, 11.1, 11.3, 11.5].any(y => viewer.shows_near(tab, 0, y, viewer.is_mint))
   expect tab.texts(css(".tally")) == ["126 floating + 0 fallen = 126 poured"]
+}
+
+test "a dragged row follows the pointer, and its bands go with it" {
+  set_time_limit(120s)
+  tab = open_chamber()
+  point_at(tab, 46, 0)
+  tab.pointer_down()
+  for step in 1..=9 {
+    point_at(tab, 46 + F64(step), -F64(step))
+    wait(50ms)
+  }
+
+  tab.pointer_up()
+  wait(1s)
+  draw(tab)
+  expect viewer.shows_near(tab, 55, -8.8, viewer.is_glass)
+  expect is_rose(color_at(tab, 55, -12.5))
+}
+
+test "beads that are poured outside the sound are seen to fall, and are counted" {
+  set_time_limit(120s)
+  tab = open_chamber()
+  choose_layout(tab, "Empty bench")
+  tab.click("Pour wood")
+  point_at(tab, -30, 45)
+  tab.pointer_down()
+  tab.pointer_up()
+  expect tab.texts(css(".tally")) == ["1 floating + 0 fallen = 1 poured"]
+  wait(1s)
+  expect tab.texts(css(".tally")) == ["0 floating + 1 fallen = 1 poured"]
+  draw(tab)
+  expect [-32.0, -30.0, -28.0].any(x => viewer.shows_near(tab, x, 58, is_brass))
+
+  // The funnel takes the color of its beads.
+  expect viewer.is_wood(color_at(tab, -30, 38))
 }
 
 test "a browser with no GPU is told so" {

@@ -15,6 +15,11 @@ const margin: F32 = 6
 
 pub fn is_in_air(at: Vec2) -> Bool { at.x.abs() < half_width and ceiling < at.y < tray_top }
 
+// Keeps a place far enough from the walls for a speaker to fit.
+pub fn nearest_in_air(at: Vec2) -> Vec2 {
+  at.max(vec2(3 - half_width, ceiling + 3)).min(vec2(half_width - 3, tray_top - 3))
+}
+
 // Shows the whole chamber, as large as it fits on a canvas of this size.
 pub fn camera(canvas: Vec2) -> Camera2d {
   pixels = canvas.max(vec2(1, 1))

@@ -1,13 +1,60 @@
 // The page's state. The world is kept here and not on the GPU, so it outlasts the loss of one.
+import shading { Vec2, vec2 }
+import ./chamber
+import ./hand { Hand, Tool }
 import ./layouts { Layout }
+import ./material { Material }
 import ./world { World }
 
 pub var layout = Layout.banks
 pub var world = World.stocked(:banks)
+pub var hand = Hand()
 
-pub fn step() { @world.step() }
+// There's one hand, so while a finger is down any other is ignored.
+var pressed_pointer: Int? = none
+
+pub fn step() {
+  @hand.step(edit @world)
+  @world.step()
+}
 
 pub fn start_over(chosen: Layout) {
   @layout = chosen
   @world = World.stocked(chosen)
+  @hand.choose(:carry)
+}
+
+pub fn choose_tool(tool: Tool) { @hand.choose(tool) }
+
+pub fn choose_jar(kind: Material) {
+  @world.jar = kind
+  @hand.choose(:pour)
+}
+
+pub fn press(event: PointerEvent) {
+  if event.button != 0 or is_other_pointer(event) { return }
+  @pressed_pointer = event.id
+  @hand.press(edit @world, place_of(event))
+}
+
+pub fn move(event: PointerEvent) {
+  if not is_other_pointer(event) { @hand.move(edit @world, place_of(event)) }
+}
+
+pub fn release(event: PointerEvent) {
+  if is_other_pointer(event) { return }
+  @pressed_pointer = none
+  @hand.release(edit @world)
+}
+
+pub fn leave(event: PointerEvent) {
+  if not is_other_pointer(event) { @hand.leave() }
+}
+
+fn is_other_pointer(event: PointerEvent) -> Bool { @pressed_pointer is some(id) and id != event.id }
+
+fn place_of(event: PointerEvent) -> Vec2 {
+  canvas = vec2(F32(event.width), F32(event.height)).max(vec2(1, 1))
+  camera = chamber.camera(canvas)
+  camera.top_left + vec2(F32(event.x), F32(event.y)) / canvas * camera.size
 }

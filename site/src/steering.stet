@@ -11,8 +11,8 @@ pub const rungs_each_way = 4
 
 // A place where the speakers are asked for a trap. Their waves should cancel there while the air
 // sways as hard as it can along `axis`. More quiet spots then line up along that axis, every half
-// wavelength, like the rungs of a ladder.
-pub data Focus { at: Vec2, axis: Vec2 = vec2(0, 1) }
+// wavelength, like the rungs of a ladder. `goal` is where it's gliding to.
+pub data Focus { at: Vec2, axis: Vec2 = vec2(0, 1), goal: Vec2? = none }
 
 // Where a rung should be, counting from the focus. Waves stretch a little as they pass through one.
 pub fn Focus.rung(self, number: Int) -> Vec2 {

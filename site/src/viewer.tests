@@ -34,6 +34,11 @@ pub fn shows_near(tab: BrowserTab, x: F64, y: F64, is_wanted: fn(TestColor) -> B
   [0.0, -0.5, 0.5, -1.0, 1.0].any(aside => is_wanted(color_at(tab, x + aside, y)))
 }
 
+pub fn point_at(tab: BrowserTab, x: F64, y: F64) {
+  (left, top) = on_canvas(tab, x, y)
+  tab.point_at(css("canvas"), left, top)
+}
+
 pub fn choose_layout(tab: BrowserTab, label: Str) {
   tab.click("Layout")
   tab.click(test_tabs.role(:option, label))

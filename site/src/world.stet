@@ -2,6 +2,7 @@
 import random
 import shading { Vec2, vec2 }
 import ./beads { Beads }
+import ./chamber
 import ./layouts { Layout }
 import ./material { Material }
 import ./motion
@@ -13,6 +14,12 @@ import ./traps
 
 pub const steps_per_second = 60
 pub const step_seconds: F32 = 1.0 / 60.0
+
+// More ladders than this would each be too weak to use.
+pub const most_foci = 5
+
+// A focus closes this share of the way to its goal at each step, which smooths a pointer's jerks.
+const glide: F32 = 0.11
 
 // `jar` is the kind of bead that's chosen for pouring. `timed` has the rig and the foci as they
 // were when the timings were last worked out.
@@ -62,10 +69,37 @@ fn World.stock(edit self, focus: Focus) {
 
 pub fn World.pour(edit self, material: Material, at: Vec2) {
   (x, y) = @rng.normal32_pair()
-  @beads.pour(material, at + vec2(x, y) * 0.2, vec2(x, y) * 5)
+  @beads.pour(material, chamber.nearest_in_air(at) + vec2(x, y) * 0.2, vec2(x, y) * 5)
+}
+
+// Returns the new focus's index. If there's no room for it, it replaces the one that has the fewest
+// beads around it.
+pub fn World.add_focus(edit self, at: Vec2) -> Int {
+  if @foci.size >= most_foci {
+    floating = @beads.all.filter(bead => not bead.is_fallen)
+    @foci.sort_by(focus => -floating.count(bead => (bead.at - focus.at).length() < 20))
+    @foci.truncate(most_foci - 1)
+  }
+
+  @foci.push(Focus { at: chamber.nearest_in_air(at) })
+  @foci.size - 1
+}
+
+// Two foci within a wavelength would only fight, so the one that was set down takes the other's
+// place.
+pub fn World.merge_into(edit self, index: Int) {
+  kept = @foci.remove(index)
+  @foci.retain(other => (other.at - (kept.goal else kept.at)).length() > sound.wavelength)
+  @foci.push(kept)
 }
 
 pub fn World.step(edit self) {
+  for edit focus in @foci {
+    goal = focus.goal else continue
+    focus.at = focus.at.mix(goal, glide)
+    if (goal - focus.at).length() < 0.02 { focus.goal = none }
+  }
+
   if @timed.0 != @rig or @timed.1 != @foci { @retime() }
   motion.step(edit @beads, @rig, step_seconds)
 }

@@ -3,9 +3,11 @@ import browser
 import graphics { Frame }
 import shading { vec2 }
 import ../chamber
+import ../hand { Hand }
 import ../world { World }
 import ./bands { Bands }
 import ./beadwork
+import ./cursor
 import ./hardware
 import ./marks
 
@@ -14,7 +16,7 @@ pub type Picture { bands: Bands }
 
 pub fn Picture.new() -> Picture { Picture { bands: Bands() } }
 
-pub fn Picture.draw(edit self, canvas: HTMLCanvasElement, world: World) {
+pub fn Picture.draw(edit self, canvas: HTMLCanvasElement, world: World, hand: Hand) {
   @bands.update(world.rig)
   frame = Frame.new(canvas)
   camera = chamber.camera(vec2(F32(frame.width), F32(frame.height)))
@@ -25,5 +27,6 @@ pub fn Picture.draw(edit self, canvas: HTMLCanvasElement, world: World) {
     hardware.draw(edit pass, world.rig, pixel_size)
     marks.draw(edit pass, world.safe_traps().map(marks.of_safety), pixel_size)
     beadwork.draw(edit pass, world.beads.all, pixel_size)
+    marks.draw(edit pass, cursor.outlines(world, hand), pixel_size)
   })
 }

@@ -1,0 +1,43 @@
+// Outlines that show what the hand is doing, or is about to do.
+import shading { Rgba, Vec2, rgb, vec2 }
+import ../chamber
+import ../hand { Hand }
+import ../targets { Target, half_row }
+import ../world { World }
+import ./beadwork
+import ./marks { Outline, ring }
+
+const chalk = rgb(1, 0.9, 0.7)
+
+pub fn outlines(world: World, hand: Hand) -> List<Outline> {
+  at = hand.at else return []
+  if hand.tool == :pour {
+    return funnel(chamber.nearest_in_air(at), beadwork.color_of(world.jar).opaque())
+  }
+
+  target = hand.target(world) else return []
+  [around(world, target, chalk.with_alpha(if hand.is_holding() { 0.95 } else { 0.45 }))]
+}
+
+fn around(world: World, target: Target, color: Rgba) -> Outline {
+  match target {
+    :row(index, offset) => {
+      focus = world.foci[index]
+      (middle, half) = (focus.at + offset, focus.axis.perpendicular() * half_row)
+      Outline { from: middle - half, to: middle + half, radius: 2.6, color }
+    }
+    :stray(at) => ring(at, 2.6, color)
+  }
+}
+
+pub fn funnel(spout: Vec2, color: Rgba) -> List<Outline> {
+  corners = [
+    vec2(-1.2, -1), vec2(-1.2, -3), vec2(-4, -7), vec2(4, -7), vec2(1.2, -3), vec2(1.2, -1),
+  ]
+  List.filled_by(5, k => Outline {
+    from: spout + corners[k],
+    to: spout + corners[k + 1],
+    width: 0.35,
+    color,
+  })
+}
