@@ -4,7 +4,7 @@ import gpu
 import graphics
 import site
 import ./controls
-import ./picture/picture { Picture }
+import ./picture/picture
 import ./session
 import ./toolbar
 import ./world { steps_per_second }
@@ -31,7 +31,6 @@ task find_gpu {
 task play {
   run while @has_gpu == true and @screen is some(canvas)
 
-  var painter = Picture()
   var last_frame = await Window.next_frame(), steps_due = 0.25
   loop {
     now = await Window.next_frame()
@@ -45,7 +44,7 @@ task play {
     }
 
     graphics.resize_to_display(canvas)
-    painter.draw(canvas, session.world, session.hand)
+    picture.draw(canvas, session.world, session.hand)
   }
 }
 

@@ -75,6 +75,17 @@ test "beads that are poured outside the sound are seen to fall, and are counted"
   expect viewer.is_wood(color_at(tab, -30, 38))
 }
 
+test "the beads are still there after the GPU is lost and found" {
+  set_time_limit(120s)
+  tab = open_chamber()
+  choose_layout(tab, "Bowls")
+  tab.lose_gpu(missing_for: 1s)
+  wait(2200ms)
+  draw(tab)
+  expect viewer.shows_near(tab, 0, 0.2, viewer.is_glass)
+  expect tab.texts(css(".tally")) == ["42 floating + 0 fallen = 42 poured"]
+}
+
 test "a browser with no GPU is told so" {
   tab = open_tab("/")
   wait(100ms)

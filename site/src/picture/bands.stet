@@ -1,7 +1,7 @@
 // The sound's pressure, drawn as soft bands of light inside the chamber's case.
 import gpu
-import graphics { RenderPass, Texture }
-import shading { Rgb, Vec2, abs, exp, rgb, rgba, smoothstep, vec2 }
+import graphics { Frame, RenderPass, Texture }
+import shading { Rgb, Vec2, abs, exp, rgb, smoothstep, vec2 }
 import ../chamber
 import ../rig { Rig }
 import ../sound
@@ -16,29 +16,22 @@ const room = rgb(0.0037, 0.0044, 0.009)
 const brass = rgb(0.42, 0.27, 0.11)
 const felt = rgb(0.008, 0.016, 0.024)
 
-// `shown` is the rig whose sound is in the texture.
-pub type Bands { pressure: Texture, shown: Rig = Rig {} }
-
-pub fn Bands.new() -> Bands {
-  Bands { pressure: graphics.create_writable_texture(columns, rows) }
-}
-
-pub fn Bands.update(edit self, rig: Rig) {
-  if rig == @shown { return }
-  @shown = rig
+// Works out the pressure all over the chamber.
+pub fn map_pressure(edit frame: Frame, rig: Rig) -> Texture {
   (speakers, reflectors) = (gpu.Buffer.of(rig.speakers), gpu.Buffer.of(rig.reflectors))
-  @pressure.fill((column, row) => {
-    uv = (vec2(F32(column), F32(row)) + 0.5) / vec2(columns, rows)
-    at = chamber.center + (uv - 0.5) * chamber.size
-    pressure = sound.listen(speakers.items(), reflectors.items(), at).pressure
-    rgba(pressure.x, pressure.y, 0, 1)
+  frame.render_to_texture(columns, rows, shading.transparent, (edit pass) => {
+    pass.fill(pixel => {
+      at = chamber.center + (pixel.uv - 0.5) * chamber.size
+      pressure = sound.listen(speakers.items(), reflectors.items(), at).pressure
+      rgb(pressure.x, pressure.y, 0)
+    })
   })
 }
 
-pub fn Bands.draw(self, edit pass: RenderPass, pixel_size: F32) {
+pub fn draw(edit pass: RenderPass, pressures: Texture, pixel_size: F32) {
   pass.fill(pixel => {
     at = pixel.position_2d()
-    pressure = @pressure.sample((at - chamber.center) / chamber.size + 0.5).rg()
+    pressure = pressures.sample((at - chamber.center) / chamber.size + 0.5).rg()
     air = back_wall(at, pixel_size) + glow(pressure.length())
     inside = air.mix(tray(at), smoothstep(chamber.tray_top - 0.3, chamber.tray_top, at.y))
     encased(inside, at, pixel_size)

@@ -5,25 +5,20 @@ import shading { vec2 }
 import ../chamber
 import ../hand { Hand }
 import ../world { World }
-import ./bands { Bands }
+import ./bands
 import ./beadwork
 import ./cursor
 import ./hardware
 import ./marks
 
-// What's kept on the GPU between frames. All of it can be made again from the World.
-pub type Picture { bands: Bands }
-
-pub fn Picture.new() -> Picture { Picture { bands: Bands() } }
-
-pub fn Picture.draw(edit self, canvas: HTMLCanvasElement, world: World, hand: Hand) {
-  @bands.update(world.rig)
-  frame = Frame.new(canvas)
+pub fn draw(canvas: HTMLCanvasElement, world: World, hand: Hand) {
+  var frame = Frame.new(canvas)
+  pressures = bands.map_pressure(edit frame, world.rig)
   camera = chamber.camera(vec2(F32(frame.width), F32(frame.height)))
   pixel_size = camera.size.y / F32(frame.height)
   frame.render_to_screen(shading.black, (edit pass) => {
     pass.camera = camera
-    @bands.draw(edit pass, pixel_size)
+    bands.draw(edit pass, pressures, pixel_size)
     hardware.draw(edit pass, world.rig, pixel_size)
     marks.draw(edit pass, world.safe_traps().map(marks.of_safety), pixel_size)
     beadwork.draw(edit pass, world.beads.all, pixel_size)
