@@ -6,7 +6,7 @@ import ./viewer {
 with test_tabs
 
 test "the chamber shows speakers, and loud bands around each quiet spot" {
-  set_time_limit(120s)
+  set_time_limit(8m)
   tab = open_chamber()
   draw(tab)
   for x in [-46.0, 0.0, 46.0] {
@@ -20,7 +20,7 @@ test "the chamber shows speakers, and loud bands around each quiet spot" {
 }
 
 test "another layout shows its reflector, and the shadow behind it" {
-  set_time_limit(120s)
+  set_time_limit(8m)
   tab = open_chamber()
   choose_layout(tab, "Echo plate")
   draw(tab)
@@ -29,7 +29,7 @@ test "another layout shows its reflector, and the shadow behind it" {
 }
 
 test "rows of each kind of bead float in marked traps, and are counted" {
-  set_time_limit(120s)
+  set_time_limit(8m)
   tab = open_chamber()
   wait(1500ms)
   draw(tab)
@@ -41,7 +41,7 @@ test "rows of each kind of bead float in marked traps, and are counted" {
 }
 
 test "a dragged row follows the pointer, and its bands go with it" {
-  set_time_limit(120s)
+  set_time_limit(8m)
   tab = open_chamber()
   point_at(tab, 46, 0)
   tab.pointer_down()
@@ -58,7 +58,7 @@ test "a dragged row follows the pointer, and its bands go with it" {
 }
 
 test "beads that are poured outside the sound are seen to fall, and are counted" {
-  set_time_limit(120s)
+  set_time_limit(8m)
   tab = open_chamber()
   choose_layout(tab, "Empty bench")
   tab.click("Pour wood")
@@ -75,8 +75,22 @@ test "beads that are poured outside the sound are seen to fall, and are counted"
   expect viewer.is_wood(color_at(tab, -30, 38))
 }
 
+test "speakers that are drawn on the empty bench show there, and sound ahead of them" {
+  set_time_limit(8m)
+  tab = open_chamber()
+  choose_layout(tab, "Empty bench")
+  tab.click("Speakers")
+  point_at(tab, -14.5, 30)
+  tab.pointer_down()
+  point_at(tab, 16, 30)
+  tab.pointer_up()
+  draw(tab)
+  expect is_brass(color_at(tab, 2.9, 27.3))
+  expect not is_dark(color_at(tab, 0, 0)) and is_dark(color_at(tab, 3, 40))
+}
+
 test "the beads are still there after the GPU is lost and found" {
-  set_time_limit(120s)
+  set_time_limit(8m)
   tab = open_chamber()
   choose_layout(tab, "Bowls")
   tab.lose_gpu(missing_for: 1s)

@@ -1,15 +1,16 @@
 // The tinkerer's hand: what a press, a drag and a release do with each tool.
 import shading { Vec2 }
-import ./chamber
+import ./arranging
+import ./chamber { nearest_in_air }
 import ./targets { Target }
 import ./world { World }
 
 const steps_between_beads = 3
 
-pub type Tool = carry | pour
+pub type Tool = carry | pour | trap | speakers | reflector | remove
 
 // `lead` goes from the pointer to what it holds, so that nothing jumps when it's picked up.
-type Grip = open | holding(target: Target, lead: Vec2) | pouring(steps: Int)
+type Grip = open | holding(target: Target, lead: Vec2) | pouring(steps: Int) | laying | removing
 
 // `at` is none while the pointer is away.
 pub type Hand {
@@ -33,6 +34,13 @@ pub fn Hand.press(edit self, edit world: World, at: Vec2) {
       world.pour(world.jar, at)
       :pouring(1)
     }
+    :trap => :holding(:row(world.add_focus(at), Vec2.zero()), Vec2.zero())
+    :speakers => if arranging.add_speaker(edit world.rig, at) { :laying } else { :open }
+    :reflector => lay_reflector(edit world, at)
+    :remove => {
+      if targets.find(world, at) is some(target) { remove(edit world, target) }
+      :removing
+    }
   }
 }
 
@@ -41,13 +49,52 @@ fn take_hold(edit world: World, at: Vec2) -> Grip {
   match target {
     :row(focus, _) => :holding(target, world.foci[focus].at - at)
     :stray(place) => :holding(:row(world.add_focus(place), Vec2.zero()), place - at)
+    :dial(index) => :holding(target, world.rig.speakers[index].at - at)
+    :horn(_) => :holding(target, Vec2.zero())
+    :plate(index) => :holding(target, world.rig.reflectors[index].center() - at)
+    :plate_end(index) => {
+      edit reflector = world.rig.reflectors[index]
+      reflector = reflector.ending_near(at)
+      :holding(target, reflector.to - at)
+    }
+  }
+}
+
+fn lay_reflector(edit world: World, at: Vec2) -> Grip {
+  if not arranging.add_reflector(edit world.rig, at) { return :open }
+  :holding(:plate_end(world.rig.reflectors.size - 1), Vec2.zero())
+}
+
+fn drag(edit world: World, target: Target, to: Vec2) {
+  match target {
+    :row(focus, _) => world.foci[focus].goal = nearest_in_air(to)
+    :dial(index) => world.rig.speakers[index].at = nearest_in_air(to)
+    :horn(index) => arranging.aim(edit world.rig.speakers[index], to)
+    :plate(index) => arranging.slide(edit world.rig.reflectors[index], to)
+    :plate_end(index) => arranging.stretch(edit world.rig.reflectors[index], to)
+    :stray(_) => {}
+  }
+}
+
+fn remove(edit world: World, target: Target) {
+  match target {
+    :row(focus, _) => _ = world.foci.remove(focus)
+    :dial(index) | :horn(index) => _ = world.rig.speakers.remove(index)
+    :plate(index) | :plate_end(index) => _ = world.rig.reflectors.remove(index)
+    :stray(_) => {}
   }
 }
 
 pub fn Hand.move(edit self, edit world: World, at: Vec2) {
   @at = at
-  if @grip is :holding(:row(focus, _), lead) {
-    world.foci[focus].goal = chamber.nearest_in_air(at + lead)
+  match @grip {
+    :holding(target, lead) => drag(edit world, target, at + lead)
+    :laying => arranging.extend_line(edit world.rig, at)
+    // A sweep takes only speakers, so that it can't drop a whole ladder by accident.
+    :removing => if targets.speaker_near(world.rig, at) is some(target) {
+      remove(edit world, target)
+    }
+    :open | :pouring(_) => {}
   }
 }
 
@@ -70,5 +117,5 @@ pub fn Hand.is_holding(self) -> Bool { @grip is :holding(_, _) }
 // What the hand holds, or else what a press would take.
 pub fn Hand.target(self, world: World) -> Target? {
   if @grip is :holding(target, _) { return target }
-  if @tool == :carry { targets.find(world, try @at) } else { none }
+  if @tool is :carry | :remove { targets.find(world, try @at) } else { none }
 }

@@ -84,3 +84,80 @@ test "the jar pours twenty beads a second, until it's let go" {
   bench.wait(30)
   expect bench.world.beads.all.count(bead => bead.material == :wood) == 20
 }
+
+test "two drawn lines of speakers face each other, and hold a bead between them" {
+  var bench = Bench { world: World(:empty) }
+  (along, across) =
+    each((vec2(30, 0), vec2(0, 35)), (vec2(0, 30), vec2(35, 0)), (vec2(20, -20), vec2(24, 24)))
+  for middle in [across, -across] { bench.drag(:speakers, middle - along, middle + along, 3) }
+  for speaker in bench.world.rig.speakers {
+    expect speaker.facing.dot(along).abs() < 0.01 and speaker.facing.dot(speaker.at) < 0
+  }
+
+  bench.tap(:pour, vec2(0, 0))
+  bench.wait(120)
+  expect bench.count_near(:foam, vec2(0, 0)) == 1
+  expect bench.world.safe_traps().size >= 5
+}
+
+test "a speaker is moved by its dial, and aimed by its horn" {
+  var bench = Bench { world: World(:empty) }
+  bench.tap(:speakers, vec2(0, 40))
+  bench.drag(:carry, vec2(1, 40), vec2(31, 30), 1)
+  bench.drag(:carry, vec2(30, 26.5), vec2(60, 30), 1)
+  speaker = bench.world.rig.speakers[0]
+  expect (speaker.at, speaker.facing) == (vec2(30, 30), vec2(1, 0))
+}
+
+test "a reflector is drawn, stretched by either end, slid as far as the wall and removed" {
+  var bench = Bench { world: World(:empty) }
+  bench.drag(:reflector, vec2(20, 10), vec2(50, 10), 1)
+  bench.drag(:carry, vec2(20, 10), vec2(10, 10), 1)
+  bench.drag(:carry, vec2(30, 10), vec2(300, 20), 1)
+  expect bench.world.rig.reflectors.map(plate => (plate.from, plate.to))
+    == [(vec2(87, 20), vec2(47, 20))]
+  bench.tap(:remove, vec2(60, 21))
+  expect bench.world.rig.reflectors.is_empty()
+}
+
+test "sweeping away one bank drops every bead, and leaves no trap marked" {
+  var bench = Bench { world: World.stocked(:banks) }
+  bench.drag(:remove, vec2(-85, 44), vec2(85, 44), 60)
+  bench.wait(240)
+  expect bench.world.rig.speakers.size == 28
+  expect bench.world.beads.floating == 0 and bench.world.safe_traps().is_empty()
+}
+
+type Gesture = pick(Tool) | press(i8, i8) | move(i8, i8) | release | leave
+
+test "whatever the hand does, every bead stays in the chamber" (gestures: List<Gesture>) {
+  set_time_limit(8m)
+  var bench = Bench { world: World(:echo) }
+  for gesture in gestures {
+    match gesture {
+      :pick(tool) => bench.hand.choose(tool)
+      :press(x, y) => bench.hand.press(edit bench.world, vec2(F32(x), F32(y)))
+      :move(x, y) => bench.hand.move(edit bench.world, vec2(F32(x), F32(y)))
+      :release => bench.hand.release(edit bench.world)
+      :leave => bench.hand.leave()
+    }
+
+    bench.world.pour(:foam, bench.hand.at else vec2(0, 20))
+    bench.wait(1)
+  }
+
+  expect bench.world.beads.all.all(bead => bead.at.x.abs() < 90 and -51 < bead.at.y < 59)
+}
+
+test "there are never too many ladders, speakers or reflectors" {
+  var bench = Bench { world: World(:banks) }
+  for k in 0..6 {
+    y = F32(k) * 13 - 35
+    bench.tap(:trap, vec2(75, y))
+    bench.tap(:reflector, vec2(-70, y))
+    bench.drag(:speakers, vec2(-30, y), vec2(30, y), 1)
+  }
+
+  expect (bench.world.foci.size, bench.world.rig.speakers.size, bench.world.rig.reflectors.size)
+    == (5, 72, 3)
+}

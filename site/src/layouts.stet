@@ -1,10 +1,8 @@
 // Arrangements to start from.
 import math { tau }
 import shading { Vec2, direction, vec2 }
-import ./rig { Reflector, Rig, Speaker }
+import ./rig { Reflector, Rig, Speaker, speaker_spacing }
 import ./steering { Focus }
-
-const spacing: F32 = 5.8
 
 pub table Layout | label: Str {
   banks          | "Two banks"
@@ -42,7 +40,10 @@ pub fn Layout.foci(self) -> List<Focus> {
 // A level line of speakers that face the middle.
 fn bank(count: Size, y: F32) -> List<Speaker> {
   List.filled_by(count, k => {
-    Speaker { at: vec2((F32(k) - F32(count - 1) / 2) * spacing, y), facing: vec2(0, -y.sign()) }
+    Speaker {
+      at: vec2((F32(k) - F32(count - 1) / 2) * speaker_spacing, y),
+      facing: vec2(0, -y.sign()),
+    }
   })
 }
 
@@ -50,7 +51,7 @@ fn bank(count: Size, y: F32) -> List<Speaker> {
 fn bowl(side: F32) -> List<Speaker> {
   radius: F32 = 150
   List.filled_by(17, k => {
-    outward = direction(tau / 4 + F32(k - 8) * spacing / radius) * side
+    outward = direction(tau / 4 + F32(k - 8) * speaker_spacing / radius) * side
     Speaker { at: outward * radius + vec2(0, (45 - radius) * side), facing: -outward }
   })
 }

@@ -4,6 +4,7 @@ import shading { Vec2, clamp }
 import ./timing { Step }
 
 pub const speaker_radius: F32 = 2.3
+pub const speaker_spacing: F32 = 5.8
 
 // Half of a reflector's thickness.
 pub const plate_radius: F32 = 0.7
@@ -16,12 +17,23 @@ pub data Reflector { from: Vec2, to: Vec2 }
 
 pub data Rig { speakers: List<Speaker> = [], reflectors: List<Reflector> = [] }
 
+pub fn Speaker.mouth(self) -> Vec2 { @at + @facing * 3.5 }
+
 pub fn Reflector.center(self) -> Vec2 { (@from + @to) / 2 }
 pub fn Reflector.length(self) -> F32 { (@to - @from).length() }
 pub fn Reflector.along(self) -> Vec2 { (@to - @from) / @length() }
 
 pub fn Reflector.nearest_point(self, at: Vec2) -> Vec2 {
   @from + @along() * clamp((at - @from).dot(@along()), 0, @length())
+}
+
+// The same plate, with `to` as the end that's nearer to a place.
+pub fn Reflector.ending_near(self, at: Vec2) -> Reflector {
+  if (@from - at).length() < (@to - at).length() {
+    Reflector { from: @to, to: @from }
+  } else {
+    self
+  }
 }
 
 // Where a place appears to be in the plate, as in a mirror.

@@ -1,5 +1,6 @@
 // What's under the pointer.
 import shading { Vec2 }
+import ./rig { Rig, speaker_radius }
 import ./world { World }
 
 // How far from a thing a press can be and still take hold of it.
@@ -7,10 +8,35 @@ const reach: F32 = 3.5
 pub const half_row: F32 = 6.5
 
 // A row belongs to the ladder of one focus, and `offset` leads to it from there. A stray is a bead
-// that floats outside every ladder.
-pub type Target = row(focus: Int, offset: Vec2) | stray(at: Vec2)
+// that floats outside every ladder. A speaker is moved by its dial, and aimed by its horn.
+pub type Target =
+  | row(focus: Int, offset: Vec2)
+  | stray(at: Vec2)
+  | dial(speaker: Int)
+  | horn(speaker: Int)
+  | plate(reflector: Int)
+  | plate_end(reflector: Int)
 
-pub fn find(world: World, at: Vec2) -> Target? { row_near(world, at) else stray_near(world, at) }
+pub fn find(world: World, at: Vec2) -> Target? {
+  speaker_near(world.rig, at)
+    else reflector_near(world.rig, at)
+    else row_near(world, at)
+    else stray_near(world, at)
+}
+
+pub fn speaker_near(rig: Rig, at: Vec2) -> Target? {
+  if rig.speakers.find_where(it => (it.at - at).length() < speaker_radius) is some(index) {
+    return Target.dial(index)
+  }
+
+  Target.horn(try rig.speakers.find_where(it => (it.mouth() - at).length() < speaker_radius))
+}
+
+fn reflector_near(rig: Rig, at: Vec2) -> Target? {
+  index = try rig.reflectors.find_where(it => (it.nearest_point(at) - at).length() < 2)
+  is_at_end = (rig.reflectors[index].ending_near(at).to - at).length() < reach
+  if is_at_end { Target.plate_end(index) } else { Target.plate(index) }
+}
 
 fn row_near(world: World, at: Vec2) -> Target? {
   var nearest: Target? = none, least = F32.infinity()

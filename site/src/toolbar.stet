@@ -1,12 +1,18 @@
 // The tools under the chamber, and a line that says how to use the chosen one.
 import icons { Icon }
+import ./arranging { most_reflectors, most_speakers }
 import ./hand { Tool }
 import ./material { Material }
 import ./session
+import ./world { most_foci }
 
-table hint(tool: Tool) -> Str {
-  :carry => "Drag a row to carry it. Heavy beads fall out if you hurry."
-  :pour  => "Hold to pour. A green ring marks a trap that's safe for this kind of bead."
+table hint(tool: Tool) -> Text {
+  :carry     => "Drag a row to carry it. Heavy beads fall out if you hurry."
+  :pour      => "Hold to pour. A green ring marks a trap that's safe for this kind of bead."
+  :trap      => "Press to ask for a new ladder of traps. Up to {most_foci} share the speakers."
+  :speakers  => "Draw a line of speakers, up to {most_speakers} in all. Carry moves a dial, or aims a horn."
+  :reflector => "Drag from end to end, for up to {most_reflectors} plates. Carry moves a plate, or one end."
+  :remove    => "Press a ladder or a reflector, or sweep over speakers."
 }
 
 pub view Toolbar() {
@@ -17,6 +23,12 @@ pub view Toolbar() {
       </div>
       <div class="segmented">
         for kind in Material.all { <JarButton kind={kind}/> }
+      </div>
+      <div class="segmented">
+        <ToolButton tool={:trap} icon={icons.circle_dot} label="Trap"/>
+        <ToolButton tool={:speakers} icon={icons.volume_2} label="Speakers"/>
+        <ToolButton tool={:reflector} icon={icons.slash} label="Reflector"/>
+        <ToolButton tool={:remove} icon={icons.eraser} label="Remove"/>
       </div>
     </div>
     <p class="hint muted">{hint(session.hand.tool)}</p>

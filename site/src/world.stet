@@ -107,6 +107,7 @@ pub fn World.step(edit self) {
 pub fn World.safe_traps(self) -> List<SafeTrap> { traps.find_safe(@rig, @foci, @beads.all, @jar) }
 
 fn World.retime(edit self) {
+  for edit focus in @foci { focus.axis = steering.best_axis(@rig, focus.at) }
   steering.retime(edit @rig, @foci)
   @timed = (@rig, @foci)
 }

@@ -16,10 +16,10 @@ pub fn outlines(world: World, hand: Hand) -> List<Outline> {
   }
 
   target = hand.target(world) else return []
-  [around(world, target, chalk.with_alpha(if hand.is_holding() { 0.95 } else { 0.45 }))]
+  [around(world, target, at, chalk.with_alpha(if hand.is_holding() { 0.95 } else { 0.45 }))]
 }
 
-fn around(world: World, target: Target, color: Rgba) -> Outline {
+fn around(world: World, target: Target, pointer: Vec2, color: Rgba) -> Outline {
   match target {
     :row(index, offset) => {
       focus = world.foci[index]
@@ -27,6 +27,16 @@ fn around(world: World, target: Target, color: Rgba) -> Outline {
       Outline { from: middle - half, to: middle + half, radius: 2.6, color }
     }
     :stray(at) => ring(at, 2.6, color)
+    :dial(index) => ring(world.rig.speakers[index].at, 3, color)
+    :horn(index) => {
+      speaker = world.rig.speakers[index]
+      Outline { from: speaker.mouth(), to: speaker.mouth() + speaker.facing * 16, color }
+    }
+    :plate(index) => {
+      plate = world.rig.reflectors[index]
+      Outline { from: plate.from, to: plate.to, radius: 1.8, color }
+    }
+    :plate_end(index) => ring(world.rig.reflectors[index].ending_near(pointer).to, 2.6, color)
   }
 }
 
