@@ -161,3 +161,13 @@ test "there are never too many ladders, speakers or reflectors" {
   expect (bench.world.foci.size, bench.world.rig.speakers.size, bench.world.rig.reflectors.size)
     == (5, 72, 3)
 }
+
+test "a row over a reflector keeps its height when it's dragged aslant, and rides with the plate" {
+  var bench = Bench { world: World.stocked(:echo) }
+  bench.drag(:carry, vec2(-24, 11), vec2(-36, 8), 90)
+  bench.wait(120)
+  expect bench.count_near(:glass, vec2(-36, 11)) == 4
+  bench.drag(:carry, vec2(0, 20), vec2(0, 5), 120)
+  bench.wait(60)
+  expect bench.count_near(:glass, vec2(-36, -4)) == 4
+}

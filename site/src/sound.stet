@@ -10,7 +10,7 @@ import ./timing
 
 // In millimeters. In air that's a note of about 29 kHz.
 pub const wavelength: F32 = 12
-const wavenumber: F32 = tau / wavelength
+pub const wavenumber: F32 = tau / wavelength
 
 // This scales the force to foam beads' weights.
 const strength: F32 = 9
@@ -102,11 +102,12 @@ pub fn Sound.force(self) -> Vec2 {
   (from_pressure - from_sway * 1.5) * (2 * wavenumber * strength)
 }
 
-// About the most that the force changes in a millimeter, around here.
-pub fn Sound.stiffness(self) -> F32 {
-  energy = @pressure.length_squared() + @sway_x.length_squared() + @sway_y.length_squared()
-  energy * (5 * wavenumber * wavenumber * strength)
+pub fn Sound.energy(self) -> F32 {
+  @pressure.length_squared() + @sway_x.length_squared() + @sway_y.length_squared()
 }
+
+// About the most that the force changes in a millimeter, around here.
+pub fn Sound.stiffness(self) -> F32 { @energy() * (5 * wavenumber * wavenumber * strength) }
 
 pub fn force_at(rig: Rig, at: Vec2) -> Vec2 { listen(rig.speakers, rig.reflectors, at).force() }
 

@@ -48,21 +48,6 @@ pub fn retime(edit rig: Rig, foci: [Focus]) {
   }
 }
 
-// The line along which most of the sound passes through a place, and so the best for a ladder.
-// Where there's little to choose, as inside a ring, an upright one wins, since it bears weight
-// best.
-pub fn best_axis(rig: Rig, at: Vec2) -> Vec2 {
-  var upright: F32 = 0.001, leaning: F32 = 0
-  for speaker in rig.speakers {
-    heard = sound.listen([speaker], rig.reflectors, at)
-    upright += 1.5 * heard.sway_y.length_squared() - heard.sway_x.length_squared()
-    leaning += 2.5 * heard.sway_x.dot(heard.sway_y)
-  }
-
-  tilt = leaning.atan2(upright) / 2
-  vec2(tilt.sin(), tilt.cos())
-}
-
 // What a speaker sends to each focus when it isn't delayed.
 fn arrivals(speaker: Speaker, reflectors: [Reflector], foci: [Focus]) -> List<Arrival> {
   foci.map(focus => {

@@ -3,6 +3,7 @@ import random
 import shading { Vec2, vec2 }
 import ./beads { Beads }
 import ./chamber
+import ./fitting
 import ./layouts { Layout }
 import ./material { Material }
 import ./motion
@@ -107,7 +108,7 @@ pub fn World.step(edit self) {
 pub fn World.safe_traps(self) -> List<SafeTrap> { traps.find_safe(@rig, @foci, @beads.all, @jar) }
 
 fn World.retime(edit self) {
-  for edit focus in @foci { focus.axis = steering.best_axis(@rig, focus.at) }
+  for edit focus in @foci { fitting.fit(edit focus, @rig) }
   steering.retime(edit @rig, @foci)
   @timed = (@rig, @foci)
 }
