@@ -28,8 +28,9 @@ canvas { position: absolute; inset: 0; width: 100%; height: 100%; touch-action: 
 
 footer { display: grid; gap: 0.4rem; padding: 0 1rem 0.6rem; }
 .tools { display: flex; flex-wrap: wrap; justify-content: center; gap: 0.4rem 0.75rem; }
-.tools [aria-pressed="true"] { color: #ffe2ad; background: #43351f; }
+button[aria-pressed="true"] { color: #ffe2ad; background: #43351f; }
 .hint { margin: 0; text-align: center; }
+.hint b { font-weight: 500; color: #ecd9b4; }
 
 .bead { width: 0.8rem; height: 0.8rem; border-radius: 50%; box-shadow: inset -2px -2px 3px #0006; }
 .bead-foam { background: #f9f7f1; }

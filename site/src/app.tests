@@ -89,6 +89,18 @@ test "speakers that are drawn on the empty bench show there, and sound ahead of 
   expect not is_dark(color_at(tab, 0, 0)) and is_dark(color_at(tab, 3, 40))
 }
 
+test "the page opens with a show, which a press stops" {
+  set_time_limit(8m)
+  tab = viewer.open_show()
+  wait(1400ms)
+  draw(tab)
+  expect viewer.shows_near(tab, -46, 13.2, viewer.is_glass)
+  expect tab.has_text(css(".hint"), "Watch the dials turn")
+  point_at(tab, 80, 0)
+  tab.pointer_down()
+  expect tab.texts(css(".hint")) == ["Drag a row to carry it. Heavy beads fall out if you hurry."]
+}
+
 test "the beads are still there after the GPU is lost and found" {
   set_time_limit(8m)
   tab = open_chamber()

@@ -1,4 +1,5 @@
 // The words and buttons around the chamber.
+import icons { Icon }
 import widgets/menus
 import ./layouts { Layout }
 import ./session
@@ -8,6 +9,13 @@ pub view Header() {
     <h1>"Beads on Silent Sound"</h1>
     <Tally/>
     <div class="row">
+      <button
+        class="ghost"
+        aria-pressed={session.show is not none}
+        on.click={session.set_showing(session.show is none)}
+      >
+        <Icon name={icons.sparkles}/>"Show"
+      </button>
       <menus.Select aria-label="Layout">
         view label() { {session.layout.label} }
         for layout in Layout.all {

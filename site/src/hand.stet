@@ -67,7 +67,7 @@ fn lay_reflector(edit world: World, at: Vec2) -> Grip {
 
 fn drag(edit world: World, target: Target, to: Vec2) {
   match target {
-    :row(focus, _) => world.foci[focus].goal = nearest_in_air(to)
+    :row(focus, _) => world.steer(focus, to)
     :dial(index) => world.rig.speakers[index].at = nearest_in_air(to)
     :horn(index) => arranging.aim(edit world.rig.speakers[index], to)
     :plate(index) => arranging.slide(edit world.rig.reflectors[index], to)

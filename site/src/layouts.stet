@@ -28,10 +28,8 @@ pub fn Layout.rig(self) -> Rig {
 pub fn Layout.foci(self) -> List<Focus> {
   places: List<Vec2> = match self {
     :banks => [vec2(-46, 0), vec2(0, 0), vec2(46, 0)]
-    :bowls => [vec2(0, 0)]
-    :ring => [vec2(-14, 0), vec2(14, 0)]
     :echo => [vec2(-24, 11), vec2(24, 11)]
-    :empty => [vec2(0, 0)]
+    :bowls | :ring | :empty => [vec2(0, 0)]
   }
 
   places.map(at => Focus { at })

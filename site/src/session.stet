@@ -4,36 +4,51 @@ import ./chamber
 import ./hand { Hand, Tool }
 import ./layouts { Layout }
 import ./material { Material }
+import ./show { Show }
 import ./world { World }
 
 pub var layout = Layout.banks
 pub var world = World.stocked(:banks)
 pub var hand = Hand()
 
+// The show runs until the tinkerer takes over.
+pub var show: Show? = Show(@world)
+
 // There's one hand, so while a finger is down any other is ignored.
 var pressed_pointer: Int? = none
 
 pub fn step() {
   @hand.step(edit @world)
+  if edit @show is some(running) { running.step(edit @world) }
   @world.step()
 }
 
 pub fn start_over(chosen: Layout) {
   @layout = chosen
   @world = World.stocked(chosen)
-  @hand.choose(:carry)
+  @hand.choose(if chosen == :empty { :speakers } else { :carry })
+  set_showing(@show is not none and chosen != :empty)
 }
 
-pub fn choose_tool(tool: Tool) { @hand.choose(tool) }
+pub fn set_showing(is_showing: Bool) {
+  @hand.release(edit @world)
+  @show = if is_showing { Show(@world) } else { none }
+}
+
+pub fn choose_tool(tool: Tool) {
+  @show = none
+  @hand.choose(tool)
+}
 
 pub fn choose_jar(kind: Material) {
   @world.jar = kind
-  @hand.choose(:pour)
+  choose_tool(:pour)
 }
 
 pub fn press(event: PointerEvent) {
   if event.button != 0 or is_other_pointer(event) { return }
   @pressed_pointer = event.id
+  @show = none
   @hand.press(edit @world, place_of(event))
 }
 

@@ -31,7 +31,13 @@ pub view Toolbar() {
         <ToolButton tool={:remove} icon={icons.eraser} label="Remove"/>
       </div>
     </div>
-    <p class="hint muted">{hint(session.hand.tool)}</p>
+    <p class="hint muted">
+      if session.show is some(running) {
+        "{running.act().caption} "<b>"Drag a row to take over."</b>
+      } else {
+        {hint(session.hand.tool)}
+      }
+    </p>
   </footer>
 }
 

@@ -1,12 +1,19 @@
 // Helpers for the page's tests, which name places in the chamber's millimeters.
 import test_tabs { BrowserTab, TestColor, css, open_blank_tab, wait }
 
-pub fn open_chamber() -> BrowserTab {
+pub fn open_show() -> BrowserTab {
   tab = open_blank_tab()
   tab.add_gpu()
   tab.resize(960, 720)
   tab.visit("/")
   tab.set_gpu_drawing(false)
+  tab
+}
+
+// The same with the show stopped, so that everything stays where it began.
+pub fn open_chamber() -> BrowserTab {
+  tab = open_show()
+  tab.click("Show")
   tab
 }
 

@@ -73,6 +73,10 @@ pub fn World.pour(edit self, material: Material, at: Vec2) {
   @beads.pour(material, chamber.nearest_in_air(at) + vec2(x, y) * 0.2, vec2(x, y) * 5)
 }
 
+pub fn World.steer(edit self, focus: Int, goal: Vec2) {
+  @foci[focus].goal = chamber.nearest_in_air(goal)
+}
+
 // Returns the new focus's index. If there's no room for it, it replaces the one that has the fewest
 // beads around it.
 pub fn World.add_focus(edit self, at: Vec2) -> Int {

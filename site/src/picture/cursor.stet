@@ -2,6 +2,7 @@
 import shading { Rgba, Vec2, rgb, vec2 }
 import ../chamber
 import ../hand { Hand }
+import ../material { Material }
 import ../targets { Target, half_row }
 import ../world { World }
 import ./beadwork
@@ -11,9 +12,7 @@ const chalk = rgb(1, 0.9, 0.7)
 
 pub fn outlines(world: World, hand: Hand) -> List<Outline> {
   at = hand.at else return []
-  if hand.tool == :pour {
-    return funnel(chamber.nearest_in_air(at), beadwork.color_of(world.jar).opaque())
-  }
+  if hand.tool == :pour { return funnel(at, world.jar) }
 
   target = hand.target(world) else return []
   [around(world, target, at, chalk.with_alpha(if hand.is_holding() { 0.95 } else { 0.45 }))]
@@ -40,7 +39,8 @@ fn around(world: World, target: Target, pointer: Vec2, color: Rgba) -> Outline {
   }
 }
 
-pub fn funnel(spout: Vec2, color: Rgba) -> List<Outline> {
+pub fn funnel(at: Vec2, kind: Material) -> List<Outline> {
+  (spout, color) = (chamber.nearest_in_air(at), beadwork.color_of(kind).opaque())
   corners = [
     vec2(-1.2, -1), vec2(-1.2, -3), vec2(-4, -7), vec2(4, -7), vec2(1.2, -3), vec2(1.2, -1),
   ]

@@ -4,6 +4,7 @@ import graphics { Frame }
 import shading { vec2 }
 import ../chamber
 import ../hand { Hand }
+import ../show { Spout }
 import ../world { World }
 import ./bands
 import ./beadwork
@@ -11,7 +12,7 @@ import ./cursor
 import ./hardware
 import ./marks
 
-pub fn draw(canvas: HTMLCanvasElement, world: World, hand: Hand) {
+pub fn draw(canvas: HTMLCanvasElement, world: World, hand: Hand, spout: Spout?) {
   var frame = Frame.new(canvas)
   pressures = bands.map_pressure(edit frame, world.rig)
   camera = chamber.camera(vec2(F32(frame.width), F32(frame.height)))
@@ -23,5 +24,8 @@ pub fn draw(canvas: HTMLCanvasElement, world: World, hand: Hand) {
     marks.draw(edit pass, world.safe_traps().map(marks.of_safety), pixel_size)
     beadwork.draw(edit pass, world.beads.all, pixel_size)
     marks.draw(edit pass, cursor.outlines(world, hand), pixel_size)
+    if spout is some(pouring) {
+      marks.draw(edit pass, cursor.funnel(pouring.at, pouring.kind), pixel_size)
+    }
   })
 }
