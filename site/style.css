@@ -30,6 +30,7 @@ footer { display: grid; gap: 0.4rem; padding: 0 1rem 0.6rem; }
 .tools { display: flex; flex-wrap: wrap; justify-content: center; gap: 0.4rem 0.75rem; }
 button[aria-pressed="true"] { color: #ffe2ad; background: #43351f; }
 .hint { margin: 0; text-align: center; }
+.hint button { margin-inline-start: 0.75rem; }
 .hint b { font-weight: 500; color: #ecd9b4; }
 
 .bead { width: 0.8rem; height: 0.8rem; border-radius: 50%; box-shadow: inset -2px -2px 3px #0006; }

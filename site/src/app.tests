@@ -101,6 +101,33 @@ test "the page opens with a show, which a press stops" {
   expect tab.texts(css(".hint")) == ["Drag a row to carry it. Heavy beads fall out if you hurry."]
 }
 
+test "an errand shows its hoop, is delivered by dragging, and leads to the next" {
+  set_time_limit(8m)
+  tab = open_chamber()
+  tab.click("Errands")
+  tab.click("First delivery")
+  expect tab.is_visible("0 of 4 in the hoop.") and tab.is_disabled("Pour wood")
+  draw(tab)
+  expect viewer.is_gold(color_at(tab, 38, -12)) and not viewer.is_gold(color_at(tab, 30, -12))
+
+  point_at(tab, -30, -2)
+  tab.pointer_down()
+  for step in 1..=20 {
+    point_at(tab, F64(step) * 3 - 30, -2 - F64(step) / 2)
+    wait(100ms)
+  }
+
+  tab.pointer_up()
+  wait(1500ms)
+  expect tab.is_visible("Delivered!")
+  tab.click("Next errand")
+  point_at(tab, 52, 6)
+  tab.pointer_down()
+  point_at(tab, -60, -10)
+  wait(2s)
+  expect tab.is_visible("Too much of the glass has fallen.")
+}
+
 test "the beads are still there after the GPU is lost and found" {
   set_time_limit(8m)
   tab = open_chamber()

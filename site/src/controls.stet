@@ -1,6 +1,7 @@
 // The words and buttons around the chamber.
 import icons { Icon }
 import widgets/menus
+import ./errands { Errand }
 import ./layouts { Layout }
 import ./session
 
@@ -16,6 +17,7 @@ pub view Header() {
       >
         <Icon name={icons.sparkles}/>"Show"
       </button>
+      <ErrandMenu/>
       <menus.Select aria-label="Layout">
         view label() { {session.layout.label} }
         for layout in Layout.all {
@@ -26,6 +28,19 @@ pub view Header() {
       </menus.Select>
     </div>
   </header>
+}
+
+view ErrandMenu() {
+  <menus.Menu class="ghost">
+    view label() { <Icon name={icons.goal}/>"Errands" }
+    for errand in Errand.all {
+      is_done = session.errands_done.has(errand)
+      <menus.MenuItem on.click={session.start_errand(errand)}>
+        <Icon name={if is_done { icons.circle_check } else { icons.circle }}/>{errand.title}
+        if is_done { <span class="sr-only">", done"</span> }
+      </menus.MenuItem>
+    }
+  </menus.Menu>
 }
 
 view Tally() {

@@ -1,6 +1,7 @@
 // The page's state. The world is kept here and not on the GPU, so it outlasts the loss of one.
 import shading { Vec2, vec2 }
 import ./chamber
+import ./errands { Attempt, Errand }
 import ./hand { Hand, Tool }
 import ./layouts { Layout }
 import ./material { Material }
@@ -14,6 +15,9 @@ pub var hand = Hand()
 // The show runs until the tinkerer takes over.
 pub var show: Show? = Show(@world)
 
+pub var attempt: Attempt? = none
+pub var errands_done = Set<Errand>()
+
 // There's one hand, so while a finger is down any other is ignored.
 var pressed_pointer: Int? = none
 
@@ -21,17 +25,30 @@ pub fn step() {
   @hand.step(edit @world)
   if edit @show is some(running) { running.step(edit @world) }
   @world.step()
+  if edit @attempt is some(trying) {
+    trying.step(@world)
+    if trying.is_done() { @errands_done.add(trying.errand) }
+  }
 }
 
 pub fn start_over(chosen: Layout) {
-  @layout = chosen
+  (@layout, @attempt) = (chosen, none)
   @world = World.stocked(chosen)
   @hand.choose(if chosen == :empty { :speakers } else { :carry })
   set_showing(@show is not none and chosen != :empty)
 }
 
+pub fn start_errand(errand: Errand) {
+  (@layout, @attempt) = (errand.layout, Attempt(errand))
+  @world = errand.set_up()
+  choose_tool(:carry)
+}
+
+pub fn leave_errand() { @attempt = none }
+
 pub fn set_showing(is_showing: Bool) {
   @hand.release(edit @world)
+  if is_showing { @attempt = none }
   @show = if is_showing { Show(@world) } else { none }
 }
 

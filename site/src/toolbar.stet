@@ -1,6 +1,7 @@
 // The tools under the chamber, and a line that says how to use the chosen one.
 import icons { Icon }
 import ./arranging { most_reflectors, most_speakers }
+import ./errands { Attempt }
 import ./hand { Tool }
 import ./material { Material }
 import ./session
@@ -34,11 +35,32 @@ pub view Toolbar() {
     <p class="hint muted">
       if session.show is some(running) {
         "{running.act().caption} "<b>"Drag a row to take over."</b>
+      } else if session.attempt is some(attempt) {
+        <Progress attempt={attempt}/>
       } else {
         {hint(session.hand.tool)}
       }
     </p>
   </footer>
+}
+
+view Progress(attempt: Attempt) {
+  errand = attempt.errand
+
+  if attempt.is_done() {
+    <b role="status">"Delivered!"</b>
+    if errand.next() is some(next) {
+      <button class="link" on.click={session.start_errand(next)}>"Next errand"</button>
+    }
+  } else {
+    if attempt.is_lost(session.world) {
+      <b role="status">"Too much of the {errand.cargo.name} has fallen."</b>
+    } else {
+      "{errands.advice(errand)} "<b>"{attempt.in_hoop} of {errand.wanted} in the hoop."</b>
+    }
+    <button class="link" on.click={session.start_errand(errand)}>"Try again"</button>
+  }
+  <button class="link" on.click={session.leave_errand()}>"Free play"</button>
 }
 
 view ToolButton(tool: Tool, icon: icons.Drawing, label: Str) {
@@ -47,9 +69,11 @@ view ToolButton(tool: Tool, icon: icons.Drawing, label: Str) {
   </button>
 }
 
+// An errand has to be done with the beads that it starts with.
 view JarButton(kind: Material) {
   <button
     aria-pressed={session.hand.tool == :pour and session.world.jar == kind}
+    disabled={session.attempt is not none}
     on.click={session.choose_jar(kind)}
   >
     <span class="bead bead-{kind.name}"></span>"Pour {kind.name}"

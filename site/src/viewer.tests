@@ -66,3 +66,5 @@ pub fn is_glass(color: TestColor) -> Bool { color.r < 100 and color.b > color.g 
 pub fn is_mint(color: TestColor) -> Bool {
   color.g > 120 and color.g > color.r + 20 and color.g > color.b
 }
+
+pub fn is_gold(color: TestColor) -> Bool { color.r > 220 and color.g > 190 and color.b < 150 }

@@ -34,21 +34,26 @@ pub type World {
 }
 
 // A world with no beads in it.
-pub fn World.new(layout: Layout) -> World {
-  var world = World { rig: layout.rig(), foci: layout.foci() }
+pub fn World.of(take rig: Rig, take foci: List<Focus>) -> World {
+  var world = World { rig, foci }
   world.retime()
   world
 }
 
+pub fn World.new(layout: Layout) -> World { World.of(layout.rig(), layout.foci()) }
+
 pub fn World.stocked(layout: Layout) -> World {
   var world = World(layout)
-  if layout == :empty { return world }
-  for focus in layout.foci() { world.stock(focus) }
+  world.stock()
   world
 }
 
+pub fn World.stock(edit self) {
+  for focus in copy @foci { @stock_ladder(focus) }
+}
+
 // Scatters beads along a ladder, with the heaviest where it's strongest.
-fn World.stock(edit self, focus: Focus) {
+fn World.stock_ladder(edit self, focus: Focus) {
   for rung in -rungs_each_way..=rungs_each_way {
     material: Material = match rung.abs() {
       0 => :glass
