@@ -44,7 +44,7 @@ task play {
     }
 
     graphics.resize_to_display(canvas)
-    picture.draw(canvas, session.world, session.hand, session.show, session.attempt)
+    picture.draw(canvas)
   }
 }
 

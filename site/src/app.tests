@@ -128,6 +128,16 @@ test "an errand shows its hoop, is delivered by dragging, and leads to the next"
   expect tab.is_visible("Too much of the glass has fallen.")
 }
 
+test "the waves are squeezed on one side of a quiet line, and stretched on the other" {
+  set_time_limit(8m)
+  tab = open_chamber()
+  tab.click("Waves")
+  wait(400ms)
+  draw(tab)
+  (above, below) = (color_at(tab, 0, -3), color_at(tab, 0, 3))
+  expect (above.r - above.b) * (below.r - below.b) < -1000
+}
+
 test "the beads are still there after the GPU is lost and found" {
   set_time_limit(8m)
   tab = open_chamber()

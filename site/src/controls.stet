@@ -17,6 +17,9 @@ pub view Header() {
       >
         <Icon name={icons.sparkles}/>"Show"
       </button>
+      <button class="ghost" aria-pressed={session.shows_waves} on.click={session.toggle_waves()}>
+        <Icon name={icons.radio}/>"Waves"
+      </button>
       <ErrandMenu/>
       <menus.Select aria-label="Layout">
         view label() { {session.layout.label} }

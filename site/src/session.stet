@@ -18,10 +18,15 @@ pub var show: Show? = Show(@world)
 pub var attempt: Attempt? = none
 pub var errands_done = Set<Errand>()
 
+// The picture fades from bands to waves as `wave_share` goes from 0.0 to 1.0.
+pub var shows_waves = false
+pub var wave_share: F32 = 0
+
 // There's one hand, so while a finger is down any other is ignored.
 var pressed_pointer: Int? = none
 
 pub fn step() {
+  @wave_share = shading.saturate(@wave_share + (if @shows_waves { 0.06 } else { -0.06 }))
   @hand.step(edit @world)
   if edit @show is some(running) { running.step(edit @world) }
   @world.step()
@@ -51,6 +56,8 @@ pub fn set_showing(is_showing: Bool) {
   if is_showing { @attempt = none }
   @show = if is_showing { Show(@world) } else { none }
 }
+
+pub fn toggle_waves() { @shows_waves = not @shows_waves }
 
 pub fn choose_tool(tool: Tool) {
   @show = none

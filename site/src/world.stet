@@ -1,4 +1,5 @@
 // Everything in the chamber, and how it changes. Nothing here needs a GPU or a page.
+import math { tau }
 import random
 import shading { Vec2, vec2 }
 import ./beads { Beads }
@@ -22,13 +23,15 @@ pub const most_foci = 5
 // A focus closes this share of the way to its goal at each step, which smooths a pointer's jerks.
 const glide: F32 = 0.11
 
-// `jar` is the kind of bead that's chosen for pouring. `timed` has the rig and the foci as they
-// were when the timings were last worked out.
+// `phase` is how far the sound has got through its cycle, slowed down enough to watch. `jar` is the
+// kind of bead that's chosen for pouring. `timed` has the rig and the foci as they were when the
+// timings were last worked out.
 pub type World {
   pub rig: Rig,
   pub foci: List<Focus>,
   pub jar: Material = :foam,
   pub readonly beads: Beads = Beads(),
+  pub readonly phase: F32 = 0,
   timed: (Rig, List<Focus>) = (Rig {}, []),
   rng: random.Rng = random.new(1),
 }
@@ -104,6 +107,7 @@ pub fn World.merge_into(edit self, index: Int) {
 }
 
 pub fn World.step(edit self) {
+  @phase = (@phase + tau * 0.6 * step_seconds).floor_mod(tau)
   for edit focus in @foci {
     goal = focus.goal else continue
     focus.at = focus.at.mix(goal, glide)

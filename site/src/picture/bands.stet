@@ -1,7 +1,7 @@
 // The sound's pressure, drawn as soft bands of light inside the chamber's case.
 import gpu
 import graphics { Frame, RenderPass, Texture }
-import shading { Rgb, Vec2, abs, exp, rgb, smoothstep, vec2 }
+import shading { Rgb, Vec2, abs, direction, exp, rgb, smoothstep, vec2 }
 import ../chamber
 import ../rig { Rig }
 import ../sound
@@ -16,6 +16,9 @@ const room = rgb(0.0037, 0.0044, 0.009)
 const brass = rgb(0.42, 0.27, 0.11)
 const felt = rgb(0.008, 0.016, 0.024)
 
+// The bands show how loud each place is, and the waves show its pressure at one phase of the cycle.
+pub data Strobe { phase: F32, wave_share: F32 }
+
 // Works out the pressure all over the chamber.
 pub fn map_pressure(edit frame: Frame, rig: Rig) -> Texture {
   (speakers, reflectors) = (gpu.Buffer.of(rig.speakers), gpu.Buffer.of(rig.reflectors))
@@ -28,22 +31,41 @@ pub fn map_pressure(edit frame: Frame, rig: Rig) -> Texture {
   })
 }
 
-pub fn draw(edit pass: RenderPass, pressures: Texture, pixel_size: F32) {
+pub fn draw(edit pass: RenderPass, pressures: Texture, strobe: Strobe, pixel_size: F32) {
   pass.fill(pixel => {
     at = pixel.position_2d()
     pressure = pressures.sample((at - chamber.center) / chamber.size + 0.5).rg()
-    air = back_wall(at, pixel_size) + glow(pressure.length())
+    air = back_wall(at, pixel_size) + strobe.light(pressure)
     inside = air.mix(tray(at), smoothstep(chamber.tray_top - 0.3, chamber.tray_top, at.y))
     encased(inside, at, pixel_size)
   })
 }
 
-// Faint sound is a deep blue, which warms through violet to rose as it grows louder.
+fn Strobe.light(self, pressure: Vec2) -> Rgb {
+  (loudness, now) = (pressure.length(), pressure.dot(direction(@phase)))
+
+  // A trace of the waves shimmers in the fainter bands, and shows which way the sound is going.
+  shimmer = 0.16 * now / (loudness + 0.05) * exp(-loudness)
+  (glow(loudness) * (1 + shimmer)).mix(wave(now), @wave_share)
+}
+
+// Squeezed air is warm, and stretched air is cool.
+fn wave(pressure: F32) -> Rgb {
+  level = 1 - exp(-abs(pressure))
+  if pressure > 0 {
+    rgb(0.5, 0.045, 0.1) * level.powi(2) + rgb(0.4, 0.35, 0.05) * level.powi(5)
+  } else {
+    rgb(0.01, 0.11, 0.5) * level.powi(2) + rgb(0.1, 0.3, 0.4) * level.powi(5)
+  }
+}
+
+// Faint sound is a deep blue, which warms through violet and rose to peach as it grows louder.
 fn glow(loudness: F32) -> Rgb {
-  level = 1 - exp(-loudness * 1.0)
+  level = 1 - exp(-loudness)
   rgb(0.006, 0.04, 0.17) * smoothstep(0, 0.62, level)
     + rgb(0.11, 0.012, 0.17) * smoothstep(0.36, 0.85, level)
     + rgb(0.62, 0.14, -0.04) * smoothstep(0.64, 1.05, level)
+    + rgb(0.3, 0.32, 0.02) * smoothstep(1.5, 4, loudness)
 }
 
 // The wall has a faint dot at every wavelength.

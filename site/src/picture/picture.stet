@@ -1,23 +1,19 @@
-// Draws the world, from back to front.
+// Draws the session's world, from back to front.
 import browser
 import graphics { Frame }
 import shading { vec2 }
 import ../chamber
-import ../errands { Attempt }
-import ../hand { Hand }
-import ../show { Show }
-import ../world { World }
-import ./bands
+import ../session
+import ./bands { Strobe }
 import ./beadwork
 import ./cursor
 import ./hardware
 import ./hoop
-import ./marks
+import ./marks { Outline }
 
-pub fn draw(canvas: HTMLCanvasElement, world: World, hand: Hand, show: Show?, attempt: Attempt?) {
-  var overlay = cursor.outlines(world, hand)
-  if show?.spout(world) is some(spout) { overlay += cursor.funnel(spout.at, spout.kind) }
-  if attempt is some(trying) { overlay += hoop.outlines(trying) }
+pub fn draw(canvas: HTMLCanvasElement) {
+  world = session.world
+  strobe = Strobe { phase: world.phase, wave_share: session.wave_share }
 
   var frame = Frame.new(canvas)
   pressures = bands.map_pressure(edit frame, world.rig)
@@ -25,10 +21,20 @@ pub fn draw(canvas: HTMLCanvasElement, world: World, hand: Hand, show: Show?, at
   pixel_size = camera.size.y / F32(frame.height)
   frame.render_to_screen(shading.black, (edit pass) => {
     pass.camera = camera
-    bands.draw(edit pass, pressures, pixel_size)
+    bands.draw(edit pass, pressures, strobe, pixel_size)
     hardware.draw(edit pass, world.rig, pixel_size)
     marks.draw(edit pass, world.safe_traps().map(marks.of_safety), pixel_size)
     beadwork.draw(edit pass, world.beads.all, pixel_size)
-    marks.draw(edit pass, overlay, pixel_size)
+    marks.draw(edit pass, overlay(), pixel_size)
   })
+}
+
+fn overlay() -> List<Outline> {
+  var outlines = cursor.outlines(session.world, session.hand)
+  if session.show?.spout(session.world) is some(spout) {
+    outlines += cursor.funnel(spout.at, spout.kind)
+  }
+
+  if session.attempt is some(attempt) { outlines += hoop.outlines(attempt) }
+  outlines
 }
