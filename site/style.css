@@ -37,3 +37,17 @@ button[aria-pressed="true"] { color: #ffe2ad; background: #43351f; }
 .bead-foam { background: #f9f7f1; }
 .bead-wood { background: #f9ad4b; }
 .bead-glass { background: #30cbe1; }
+
+.help { width: 34rem; }
+.help p { color: var(--foreground); }
+.help dl.shortcuts { display: block; columns: 2; column-gap: 2.5rem; }
+
+@media (max-width: 40rem) {
+  :root { --font-size: 13px; --spacing: 3px; }
+  header, header .row { justify-content: center; }
+  header { padding-inline: 0.5rem; }
+  header .ghost:not(.icon) svg { display: none; }
+
+  /* A hint that wraps mustn't resize the chamber under a finger. */
+  .hint { min-height: 3lh; }
+}

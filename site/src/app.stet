@@ -4,6 +4,7 @@ import gpu
 import graphics
 import site
 import ./controls
+import ./keys
 import ./picture/picture
 import ./session
 import ./toolbar
@@ -49,7 +50,7 @@ task play {
 }
 
 view Page() {
-  <main class="dark">
+  <main class="dark" on.keydown={keys.press(event)}>
     <controls.Header/>
     <div class="stage">
       <canvas
@@ -67,5 +68,6 @@ view Page() {
       }
     </div>
     <toolbar.Toolbar/>
+    <keys.Help/>
   </main>
 }

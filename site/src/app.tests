@@ -138,6 +138,35 @@ test "the waves are squeezed on one side of a quiet line, and stretched on the o
   expect (above.r - above.b) * (below.r - below.b) < -1000
 }
 
+test "the keys pick a ladder and move it" {
+  set_time_limit(8m)
+  tab = open_chamber()
+  tab.press("n")
+  for _ in 0..3 { tab.press("up") }
+  wait(1s)
+  draw(tab)
+  expect viewer.shows_near(tab, 0, -2.8, viewer.is_glass)
+  expect viewer.shows_near(tab, 46, 0.2, viewer.is_glass)
+}
+
+test "the keys choose tools, but can't pour during an errand" {
+  tab = open_tab("/")
+  tab.press("3")
+  expect tab.attribute("Pour glass", "aria-pressed") == "true"
+  tab.click("Errands")
+  tab.click("The lift")
+  tab.press("3")
+  expect tab.attribute("Carry", "aria-pressed") == "true"
+}
+
+test "the help opens and closes" {
+  tab = open_tab("/")
+  tab.click("How it works")
+  expect tab.has_text(css("dialog"), "32 to a cycle") and tab.is_visible("Next ladder")
+  tab.click("Close")
+  expect not tab.is_visible("Next ladder")
+}
+
 test "the beads are still there after the GPU is lost and found" {
   set_time_limit(8m)
   tab = open_chamber()

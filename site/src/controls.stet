@@ -2,6 +2,7 @@
 import icons { Icon }
 import widgets/menus
 import ./errands { Errand }
+import ./keys
 import ./layouts { Layout }
 import ./session
 
@@ -29,6 +30,9 @@ pub view Header() {
           </menus.Option>
         }
       </menus.Select>
+      <button class="ghost icon" aria-label="How it works" on.click={keys.open_help()}>
+        <Icon name={icons.info}/>
+      </button>
     </div>
   </header>
 }

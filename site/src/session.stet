@@ -22,6 +22,9 @@ pub var errands_done = Set<Errand>()
 pub var shows_waves = false
 pub var wave_share: F32 = 0
 
+// This is true from a press of a ladder's key until the pointer moves.
+pub var is_keyed = false
+
 // There's one hand, so while a finger is down any other is ignored.
 var pressed_pointer: Int? = none
 
@@ -65,8 +68,23 @@ pub fn choose_tool(tool: Tool) {
 }
 
 pub fn choose_jar(kind: Material) {
+  if @attempt is not none { return }
   @world.jar = kind
   choose_tool(:pour)
+}
+
+// The arrow keys move the last focus, which is the one that was set down most recently.
+pub fn nudge_ladder(by: Vec2) {
+  choose_tool(:carry)
+  @is_keyed = true
+  focus = @world.foci.last() else return
+  @world.steer(@world.foci.size - 1, (focus.goal else focus.at) + by)
+}
+
+pub fn choose_next_ladder() {
+  choose_tool(:carry)
+  @is_keyed = true
+  if @world.foci.pop() is some(focus) { @world.foci.insert(0, focus) }
 }
 
 pub fn press(event: PointerEvent) {
@@ -77,6 +95,7 @@ pub fn press(event: PointerEvent) {
 }
 
 pub fn move(event: PointerEvent) {
+  @is_keyed = false
   if not is_other_pointer(event) { @hand.move(edit @world, place_of(event)) }
 }
 

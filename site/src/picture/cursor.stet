@@ -3,6 +3,7 @@ import shading { Rgba, Vec2, rgb, vec2 }
 import ../chamber
 import ../hand { Hand }
 import ../material { Material }
+import ../steering { rungs_each_way }
 import ../targets { Target, half_row }
 import ../world { World }
 import ./beadwork
@@ -16,6 +17,13 @@ pub fn outlines(world: World, hand: Hand) -> List<Outline> {
 
   target = hand.target(world) else return []
   [around(world, target, at, chalk.with_alpha(if hand.is_holding() { 0.95 } else { 0.45 }))]
+}
+
+// Shows which ladder the arrow keys move.
+pub fn keyed_ladder(world: World) -> List<Outline> {
+  focus = world.foci.last() else return []
+  (from, to) = (focus.rung(-rungs_each_way), focus.rung(rungs_each_way))
+  [Outline { from, to, radius: half_row + 3, color: chalk.with_alpha(0.45) }]
 }
 
 fn around(world: World, target: Target, pointer: Vec2, color: Rgba) -> Outline {

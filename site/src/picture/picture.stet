@@ -31,6 +31,7 @@ pub fn draw(canvas: HTMLCanvasElement) {
 
 fn overlay() -> List<Outline> {
   var outlines = cursor.outlines(session.world, session.hand)
+  if session.is_keyed { outlines += cursor.keyed_ladder(session.world) }
   if session.show?.spout(session.world) is some(spout) {
     outlines += cursor.funnel(spout.at, spout.kind)
   }
