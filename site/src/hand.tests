@@ -77,6 +77,14 @@ test "a stray bead gets a ladder of its own, and a press on thin air does nothin
   expect bench.count_near(:foam, vec2(23, -10)) == 1
 }
 
+test "a bead on an arc around a lone focus is carried by that focus" {
+  var bench = Bench { world: World(:ring) }
+  bench.tap(:pour, vec2(13, 13))
+  bench.drag(:carry, vec2(13, 13), vec2(18, 13), 30)
+  bench.wait(90)
+  expect bench.world.foci.size == 1 and bench.world.foci[0].at.x.is_near(5, 0.1)
+}
+
 test "the jar pours twenty beads a second, until it's let go" {
   var bench = Bench { world: World(:banks) }
   bench.world.jar = :wood

@@ -57,5 +57,11 @@ fn row_near(world: World, at: Vec2) -> Target? {
 
 fn stray_near(world: World, at: Vec2) -> Target? {
   bead = try world.beads.all.first_where(it => not it.is_fallen and (it.at - at).length() < reach)
+
+  // The whole pattern around a lone focus moves with it, and a second focus would only upset that.
+  if world.foci is [lone] and (bead.at - lone.at).length() < 30 {
+    return Target.row(0, bead.at - lone.at)
+  }
+
   Target.stray(bead.at)
 }
