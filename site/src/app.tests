@@ -2,6 +2,7 @@ import test_tabs { css, open_tab, wait }
 import ./viewer {
   choose_layout, color_at, draw, is_brass, is_dark, is_rose, is_steel, open_chamber, point_at,
 }
+import ./world { World }
 
 with test_tabs
 
@@ -17,6 +18,30 @@ test "the chamber shows speakers, and loud bands around each quiet spot" {
   // Each bank's horns point into the chamber.
   expect is_brass(color_at(tab, 2.9, -41.3)) and is_brass(color_at(tab, 2.9, 41.3))
   expect not is_brass(color_at(tab, 2.9, -47))
+}
+
+test "a dial's hand points to its speaker's step" {
+  set_time_limit(8m)
+  tab = open_chamber()
+  draw(tab)
+  speakers = World(:banks).rig.speakers
+  for index in [3, 14, 40, 50] {
+    (x, y) = (F64(speakers[index].at.x), F64(speakers[index].at.y))
+    angle = (F64(speakers[index].step) * 11.25).to_radians()
+    on_hand = color_at(tab, x + angle.sin() * 1.2, y - angle.cos() * 1.2)
+    opposite = color_at(tab, x - angle.sin() * 1.2, y + angle.cos() * 1.2)
+    expect on_hand.g > opposite.g + 50
+  }
+}
+
+test "choosing glass takes the ring off a trap that's only safe for foam" {
+  set_time_limit(8m)
+  tab = open_chamber()
+  draw(tab)
+  expect viewer.has_ring(tab, 0, -24.9)
+  tab.click("Pour glass")
+  draw(tab)
+  expect not viewer.has_ring(tab, 0, -24.9) and viewer.has_ring(tab, 0, 0.1)
 }
 
 test "another layout shows its reflector, and the shadow behind it" {
@@ -36,7 +61,7 @@ test "rows of each kind of bead float in marked traps, and are counted" {
   expect viewer.shows_near(tab, 0, 0.2, viewer.is_glass)
   expect viewer.shows_near(tab, 0, 6.5, viewer.is_wood)
   expect viewer.shows_near(tab, 0, -12.5, viewer.is_foam)
-  expect [10.9, 11.1, 11.3, 11.5].any(y => viewer.shows_near(tab, 0, y, viewer.is_mint))
+  expect viewer.has_ring(tab, 0, 12.6)
   expect tab.texts(css(".tally")) == ["126 floating + 0 fallen = 126 poured"]
 }
 

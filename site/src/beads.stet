@@ -52,7 +52,9 @@ pub fn Beads.pour(edit self, material: Material, at: Vec2, velocity: Vec2) {
 pub fn Beads.update(edit self, index: Int, bead: Bead) {
   require 0 <= index < @all.size
   claim @poured == old @poured and @all.size == old @all.size
-  claim identical(@all[index], bead)
+  claim every k, now in @all {
+    identical(now, if k == index { bead } else { (old @all)[k] })
+  }
 
   if bead.is_fallen != @all[index].is_fallen {
     landed = if bead.is_fallen { 1 } else { -1 }

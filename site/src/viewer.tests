@@ -41,6 +41,11 @@ pub fn shows_near(tab: BrowserTab, x: F64, y: F64, is_wanted: fn(TestColor) -> B
   [0.0, -0.5, 0.5, -1.0, 1.0].any(aside => is_wanted(color_at(tab, x + aside, y)))
 }
 
+// Looks for the top of a safe trap's ring, which its row doesn't hide.
+pub fn has_ring(tab: BrowserTab, x: F64, y: F64) -> Bool {
+  [1.5, 1.3, 1.7, 1.1, 1.9].any(above => is_mint(color_at(tab, x, y - above)))
+}
+
 pub fn point_at(tab: BrowserTab, x: F64, y: F64) {
   (left, top) = on_canvas(tab, x, y)
   tab.point_at(css("canvas"), left, top)
