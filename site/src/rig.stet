@@ -38,6 +38,6 @@ pub fn Reflector.ending_near(self, at: Vec2) -> Reflector {
 
 // Where a place appears to be in the plate, as in a mirror.
 pub fn Reflector.mirrored(self, at: Vec2) -> Vec2 {
-  normal = @along().perpendicular()
-  at - normal * (2 * (at - @from).dot(normal))
+  across = (@to - @from).perpendicular()
+  at - across * (2 * (at - @from).dot(across) / across.length_squared())
 }

@@ -3,8 +3,8 @@
 //
 // Every speaker plays the same note, so a wave is just a phasor: a Vec2 whose length is its
 // amplitude and whose angle is its phase.
-import math { tau }
-import shading { Vec2, direction, smoothstep, sqrt, vec2 }
+import math { pi, tau }
+import shading { Vec2, fract, smoothstep, sqrt, vec2 }
 import ./rig { Reflector, Rig, Speaker }
 import ./timing
 
@@ -29,16 +29,21 @@ pub data Sound {
 pub fn listen(speakers: [Speaker], reflectors: [Reflector], at: Vec2) -> Sound {
   var sound = Sound {}
   for speaker in speakers {
-    direct = beam(speaker, at) * clearance(reflectors, speaker.at, at)
-    if direct > 0 { sound.add_wave(at - speaker.at, direct, speaker.step) }
+    direct = beam(speaker, at)
+    if direct > 0 {
+      sound.add_wave(at - speaker.at, direct * clearance(reflectors, speaker.at, at), speaker.step)
+    }
 
     for reflector in reflectors {
       image = reflector.mirrored(speaker.at)
       bounce = crossing(reflector, image, at) else continue
-      echo = beam(speaker, bounce) * cover(reflector, bounce)
+      covered = cover(reflector, bounce)
+      echo = if covered > 0 { covered * beam(speaker, bounce) } else { 0 }
       if echo <= 0 { continue }
-      unblocked = clearance(reflectors, speaker.at, bounce.mix(speaker.at, 0.01))
-        * clearance(reflectors, bounce.mix(speaker.at, 0.01), at)
+
+      // The path turns just short of the plate, so that the plate doesn't shade its own echo.
+      turn = bounce.mix(speaker.at, 0.01)
+      unblocked = clearance(reflectors, speaker.at, turn) * clearance(reflectors, turn, at)
       sound.add_wave(at - image, echo * unblocked, speaker.step)
     }
   }
@@ -51,7 +56,7 @@ pub fn listen(speakers: [Speaker], reflectors: [Reflector], at: Vec2) -> Sound {
 fn Sound.add_wave(edit self, path: Vec2, loudness: F32, step: timing.Step) {
   distance = path.length() + 0.001
   heading = path / distance
-  wave = direction(wavenumber * distance + timing.angle(step)) * (loudness / sqrt(distance + 4))
+  wave = phasor(wavenumber * distance + timing.angle(step)) * (loudness / sqrt(distance + 4))
   @pressure += wave
   @sway_x += wave * heading.x
   @sway_y += wave * heading.y
@@ -59,12 +64,24 @@ fn Sound.add_wave(edit self, path: Vec2, loudness: F32, step: timing.Step) {
   @shear += wave * (heading.x * heading.y)
 }
 
-// A speaker is loudest straight ahead, and silent behind.
+// The cosine and sine of an angle, to three places, in much less time than the exact ones take. It
+// uses their series for half of the angle, and then doubles that.
+fn phasor(angle: F32) -> Vec2 {
+  x = (fract(angle * (1 / tau) + 0.5) - 0.5) * pi
+  xx = x * x
+  half = vec2(
+    1 - xx * (0.5 - xx * (1.0 / 24 - xx * (1.0 / 720 - xx * (1.0 / 40320)))),
+    x * (1 - xx * (1.0 / 6 - xx * (1.0 / 120 - xx * (1.0 / 5040)))),
+  )
+  half.rotate(half)
+}
+
+// A speaker is loudest straight ahead, and silent from 67 degrees to either side.
 fn beam(speaker: Speaker, toward: Vec2) -> F32 {
   path = toward - speaker.at
   ahead = max(path.dot(speaker.facing), 0) / (path.length() + 0.001)
   squared = ahead * ahead
-  squared * squared * ahead
+  max(squared * squared * ahead - 0.01, 0)
 }
 
 // How much of a wave gets past the plates between two places.

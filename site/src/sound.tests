@@ -66,3 +66,10 @@ test "the force is within a tenth of the slope of the textbook's potential" {
 
   expect error < total / 10
 }
+
+test "the quick phasor agrees with the exact one" {
+  for k in 0..2000 {
+    angle = F32(k) * 0.07
+    expect (phasor(angle) - shading.direction(angle)).length() < 0.0005
+  }
+}

@@ -1,8 +1,9 @@
 import ./layouts { Layout }
+import ./motion { bead_radius }
 import ./traps
 
-fn holds_glass(bench: Rig, at: Vec2) -> Bool {
-  traps.find_safe(bench, [Focus { at }], [], :glass).any(trap => (trap.at - at).length() < 0.5)
+fn holds_glass(bench: Rig, at: Vec2, within: F32 = 0.5) -> Bool {
+  traps.find_safe(bench, [Focus { at }], [], :glass).any(trap => (trap.at - at).length() < within)
 }
 
 test "a trap that bears glass can be put anywhere between the banks" {
@@ -17,7 +18,7 @@ test "every layout with speakers makes all of its traps at once" {
   layout = each(Layout.banks, :bowls, :ring, :echo)
   var bench = layout.rig()
   retime(edit bench, layout.foci())
-  for focus in layout.foci() { expect holds_glass(bench, focus.at) }
+  for focus in layout.foci() { expect holds_glass(bench, focus.at, within: bead_radius) }
 }
 
 test "a small move changes no timing by more than two steps" {

@@ -11,7 +11,7 @@ import ./sound { force_at }
 import ./steering { Focus }
 
 // This bounds the work when beads are strewn all over the chamber.
-const most_searches = 64
+const most_searches = 48
 
 // A row reaches about this far from its trap, and the next rung is a little farther.
 const row_reach: F32 = 5.5
@@ -64,7 +64,7 @@ fn heaviest_near(center: Vec2, floating: [Bead], at_least: Material) -> Material
 fn balance_point(rig: Rig, start: Vec2, material: Material) -> Vec2? {
   nudge: F32 = 0.05
   var at = start
-  for _ in 0..8 {
+  for _ in 0..5 {
     force = force_at(rig, at)
     by_x = (force_at(rig, at + vec2(nudge, 0)) - force) / nudge
     by_y = (force_at(rig, at + vec2(0, nudge)) - force) / nudge
