@@ -77,3 +77,14 @@ test "more speakers bring the far hoop within reach" {
   game.drag([vec2(0, 0), vec2(76, 0)])
   expect game.attempt.is_done()
 }
+
+test "beads have to stay in the hoop for a whole second" {
+  var stage = World(:empty), attempt = Attempt(:first)
+  for _ in 0..4 { stage.pour(:wood, Errand.first.hoop()) }
+  for _ in 0..59 { attempt.step(stage) }
+  attempt.step(World(:empty))
+  for _ in 0..59 { attempt.step(stage) }
+  expect not attempt.is_done()
+  attempt.step(stage)
+  expect attempt.is_done()
+}

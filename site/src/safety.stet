@@ -48,6 +48,11 @@ fn can_hold(forces: Forces, material: Material) -> Bool {
 }
 
 fn is_firm(forces: Forces, side: Side, material: Material) -> Bool {
+  spec direction = sides[side]
+  spec push = -(forces[side].x * direction.0 + forces[side].y * direction.1)
+  spec load = material.mass * 1000
+  claim result == (3 * push >= 25 * load and 3 * (push - load * direction.1) >= 25 * load)
+
   weight = i32(material.mass * foam_weight)
   3 * min(inward(forces, side, 0), inward(forces, side, weight)) >= weight * side_length
 }
