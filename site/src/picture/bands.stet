@@ -81,7 +81,7 @@ fn tray(at: Vec2) -> Rgb {
 
 // Puts a brass rim around the chamber, and the dark room around that.
 fn encased(inside: Rgb, at: Vec2, pixel_size: F32) -> Rgb {
-  edge = rounded_box(at - chamber.center, chamber.size / 2, 2)
+  edge = rounded_box(at - chamber.center, chamber.size / 2, 1)
   sheen = 0.4 + 0.25 * shading.sin(at.x * 0.035 - at.y * 0.03 + 2.4)
   rim = brass * sheen * (1.2 - abs(edge - 0.35) * 1.6)
   shaded = inside * (0.55 + 0.45 * smoothstep(0, -5, edge))
