@@ -58,3 +58,57 @@ test "beads that are wedged and piled in a narrow V have fallen" {
   stage.expect_steady(0, 10)
   expect stage.beads.all.all(bead => bead.at.y < 20)
 }
+
+// Generated numbers lean toward 0 and the ends of their range, where the exact cases are.
+type Hundredths = Int where -100 <= it <= 100
+type Handful = List<Material> where it.size <= 16
+
+fn scaled(share: Hundredths, most: F32) -> F32 { F32(share) / 100 * most }
+
+// The plate ends beyond the last rows, so there's nowhere on it that a bead could stay in silence.
+test "no bead is fallen above the tray if the only reflector is a steep one" (
+  shift: Hundredths,
+  lean: Hundredths,
+  extra: Handful,
+) {
+  var stage = World.of(Layout.banks.rig(), [Focus { at: Vec2.zero() }])
+  stage.stock()
+  (center, half) = (vec2(scaled(shift, 5), 0), vec2(scaled(lean, 20), 48))
+  stage.rig.reflectors.push(Reflector { from: center - half, to: center + half })
+  for frame in 0..2 * steps_per_second {
+    if frame % 4 == 0 and extra.get(frame / 4) is some(kind) { stage.pour(kind, vec2(3, -1)) }
+    stage.step()
+    expect stage.beads.all.all(bead => bead.is_fallen == (bead.at.y > chamber.tray_top))
+  }
+}
+
+// The plates meet at a corner, which may be a cup, a narrow wedge, an overhang or a peak.
+test "in silence, beads that are at rest have fallen, and those in free fall haven't" (
+  left: (Hundredths, Hundredths),
+  right: (Hundredths, Hundredths),
+  handful: Handful,
+) {
+  var stage = World(:empty)
+  for (x, y) in [left, right] {
+    end = vec2(scaled(x, 30), scaled(y, 30) - 15)
+    if end.length() >= 10 {
+      stage.rig.reflectors.push(Reflector { from: Vec2.zero(), to: end })
+    }
+  }
+
+  for kind in handful {
+    stage.pour(kind, vec2(0, -12))
+    for _ in 0..6 { stage.step() }
+  }
+
+  stage.run(4)
+  before = stage.beads.all.map(bead => bead.at)
+  stage.run(1)
+  for index, bead in stage.beads.all {
+    if (bead.at - before[index]).length() < 0.01 { expect bead.is_fallen }
+  }
+
+  stage.rig.reflectors.clear()
+  stage.step()
+  expect stage.beads.all.all(bead => not bead.is_fallen or bead.at.y > chamber.tray_top)
+}
