@@ -6,7 +6,14 @@ import ./material { Material }
 // The most beads that the chamber holds at once.
 pub const capacity = 400
 
-pub data Bead { material: Material, at: Vec2, velocity: Vec2, is_fallen: Bool = false }
+// `has_static` is part of how a bead moves, and `is_fallen` is only how it's counted.
+pub data Bead {
+  material: Material,
+  at: Vec2,
+  velocity: Vec2,
+  has_static: Bool = true,
+  is_fallen: Bool = false,
+}
 
 // `all` has the beads in the chamber, oldest first. `drained` counts the fallen beads that have
 // left it to make room for more.

@@ -51,8 +51,9 @@ export fn after_step(beads: [Bead], rig: Rig, seconds: F32) -> List<Bead> {
     for edit bead in moved { bead.at += bead.velocity * moment }
   }
 
-  for index, is_fallen in which_are_fallen(moved, pairs, rig.reflectors) {
-    moved[index].is_fallen = is_fallen
+  for index, is_grounded in which_are_grounded(moved, pairs, rig.reflectors) {
+    moved[index].has_static = not is_grounded
+    moved[index].is_fallen = is_grounded
   }
 
   moved
@@ -80,7 +81,7 @@ fn accelerate(edit bead: Bead, rig: Rig, static: Vec2, seconds: F32) {
 fn static_forces(beads: [Bead], pairs: [(Int, Int)]) -> List<Vec2> {
   var forces = List.filled(beads.size, vec2(0, 0))
   for (first, second) in pairs {
-    if beads[first].is_fallen or beads[second].is_fallen { continue }
+    if not (beads[first].has_static and beads[second].has_static) { continue }
     apart = beads[second].at - beads[first].at
     nearness = saturate(1 - (apart.length() - 2 * bead_radius) / static_reach)
     push = apart.normalize_or_zero() * (static_force * nearness)
@@ -150,15 +151,17 @@ fn stop_at(edit bead: Bead, normal: Vec2, distance: F32, seconds: F32) {
   if excess > 0 { bead.velocity += normal * excess }
 }
 
-// A bead has fallen if it's in the tray, on a reflector, or on top of another that has fallen.
-fn which_are_fallen(beads: [Bead], pairs: [(Int, Int)], reflectors: [Reflector]) -> List<Bool> {
-  var fallen = beads.map(bead => is_in_tray(bead) or reflectors.any(plate => lies_on(bead, plate)))
+// A bead's static leaks away while it's in the tray, or touches the upper side of a reflector or of
+// a bead that has none. The lightest touch will do, so a grounded bead may well be floating.
+fn which_are_grounded(beads: [Bead], pairs: [(Int, Int)], reflectors: [Reflector]) -> List<Bool> {
+  var grounded =
+    beads.map(bead => is_in_tray(bead) or reflectors.any(plate => lies_on(bead, plate)))
   for (first, second) in pairs {
-    if is_piled_on(beads[first], beads[second]) { fallen[first] = true }
-    if is_piled_on(beads[second], beads[first]) { fallen[second] = true }
+    if is_piled_on(beads[first], beads[second]) { grounded[first] = true }
+    if is_piled_on(beads[second], beads[first]) { grounded[second] = true }
   }
 
-  fallen
+  grounded
 }
 
 fn lies_on(bead: Bead, reflector: Reflector) -> Bool {
@@ -168,5 +171,5 @@ fn lies_on(bead: Bead, reflector: Reflector) -> Bool {
 
 fn is_piled_on(upper: Bead, lower: Bead) -> Bool {
   away = upper.at - lower.at
-  lower.is_fallen and away.y < 0 and away.length() < 2 * bead_radius + touching
+  not lower.has_static and away.y < 0 and away.length() < 2 * bead_radius + touching
 }
