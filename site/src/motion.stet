@@ -6,6 +6,7 @@ import ./beads { Bead, Beads }
 import ./chamber
 import ./rig { Reflector, Rig, plate_radius }
 import ./sound { Sound }
+import ./support
 
 pub const bead_radius: F32 = 0.9
 
@@ -30,7 +31,7 @@ const easing_rate: F32 = 30
 const felt_drag: F32 = 9
 
 // Things that are no farther apart than this are touching.
-const touching: F32 = 0.1
+pub const touching: F32 = 0.1
 
 pub fn step(edit beads: Beads, rig: Rig, seconds: F32) {
   for index, bead in after_step(beads.all, rig, seconds) { beads.update(index, bead) }
@@ -53,13 +54,16 @@ export fn after_step(beads: [Bead], rig: Rig, seconds: F32) -> List<Bead> {
 
   for index, is_grounded in which_are_grounded(moved, pairs, rig.reflectors) {
     moved[index].has_static = not is_grounded
-    moved[index].is_fallen = is_grounded
+  }
+
+  for index, is_fallen in support.which_are_fallen(moved, pairs, rig) {
+    moved[index].is_fallen = is_fallen
   }
 
   moved
 }
 
-fn is_in_tray(bead: Bead) -> Bool { bead.at.y > chamber.tray_top }
+pub fn is_in_tray(bead: Bead) -> Bool { bead.at.y > chamber.tray_top }
 
 fn accelerate(edit bead: Bead, rig: Rig, static: Vec2, seconds: F32) {
   heard = if is_in_tray(bead) {
