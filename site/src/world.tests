@@ -1,3 +1,4 @@
+import ./errands { Errand }
 import ./rig { Reflector }
 
 fn World.run(edit self, seconds: Int) {
@@ -10,6 +11,10 @@ fn World.expect_steady(edit self, floating: Int, fallen: Int) {
     @step()
     expect (@beads.floating, @beads.fallen, @beads.poured) == (floating, fallen, floating + fallen)
   }
+}
+
+fn World.has_ring_around(self, at: Vec2) -> Bool {
+  @safe_traps().any(trap => (trap.at - at).length() < 1.5)
 }
 
 // Two banks, five seconds after a reflector was stood through its middle ladder.
@@ -25,13 +30,31 @@ test "rows that hang beside an upright or a leaning reflector are all floating" 
   stage.expect_steady(126, 0)
 }
 
+test "an upright reflector takes the rings that would be inside it, and no others" {
+  stage = divided_banks(0)
+  rings = stage.safe_traps().map(trap => trap.at)
+  expect not rings.any(at => at.x.abs() <= 1.6 and at.y.abs() <= 20)
+  expect stage.has_ring_around(vec2(0, -25)) and stage.has_ring_around(vec2(0, 25))
+  expect (rings.count(at => at.x < -40), rings.count(at => at.x > 40)) == (9, 9)
+}
+
+test "a ladder that's carried up to the wall never has a ring where a bead wouldn't fit" {
+  var stage = Errand.wall.set_up()
+  expect stage.has_ring_around(vec2(-50, 14))
+  for frame in 1..=9 * steps_per_second {
+    carried = min(F32(frame) * step_seconds / 4, 1)
+    stage.steer(0, vec2(-50, 14).mix(vec2(-1, 14), carried))
+    stage.step()
+    rings = stage.safe_traps().map(trap => trap.at)
+    expect rings.all(at => (at - vec2(0, at.y.clamp(2, 38))).length() > 1.6)
+  }
+}
+
 test "the rows above the echo plate float, and the lowest have their rings" {
   var stage = World.stocked(:echo)
   stage.run(2)
   stage.expect_steady(56, 0)
-  for row in [vec2(-24, 17), vec2(24, 17)] {
-    expect stage.safe_traps().any(trap => (trap.at - row).length() < 1.5)
-  }
+  expect stage.has_ring_around(vec2(-24, 17)) and stage.has_ring_around(vec2(24, 17))
 }
 
 test "a glass bead that comes to rest on a level reflector has fallen" {
