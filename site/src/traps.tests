@@ -1,5 +1,6 @@
 import ./beads { Beads }
 import ./layouts { Layout }
+import ./rig { Reflector }
 import ./world { World }
 
 fn marked(layout: Layout, held: [Bead], poured: Material) -> List<SafeTrap> {
@@ -37,4 +38,46 @@ test "a trap that no focus asked for is found by the bead in it" {
   stray = Bead { material: :wood, at: vec2(1, 6), velocity: Vec2.zero() }
   found = find_safe(World(:banks).rig, [], [stray], :foam)
   expect found.size == 1 and found[0].material == :wood
+}
+
+fn with_plates(layout: Layout, plates: [Reflector], poured: Material) -> World {
+  var bench = layout.rig()
+  bench.reflectors.extend(plates)
+  var stage = World.of(bench, layout.foci())
+  stage.jar = poured
+  stage
+}
+
+fn expect_rings_to_hold(stage: World) {
+  for trap in stage.safe_traps() {
+    var held = Beads()
+    held.pour(trap.material, trap.at, Vec2.zero())
+    for _ in 0..3 * world.steps_per_second {
+      motion.step(edit held, stage.rig, world.step_seconds)
+      expect (held.all[0].at - trap.at).length() < 1.5 and held.floating == 1
+    }
+  }
+}
+
+type Offset = Int where -30 <= it <= 30
+type Rung = Int where -4 <= it <= 4
+
+// A plate that starts beside a rung. `start` is in tenths of a millimeter, and `run` in whole ones.
+data Stroke { rung: Rung, start: (Offset, Offset), run: (Offset, Offset) }
+
+fn Stroke.plate(self, layout: Layout) -> Reflector {
+  from = layout.foci()[0].rung(@rung) + vec2(F32(@start.0), F32(@start.1)) / 10
+  run = vec2(F32(@run.0), F32(@run.1))
+  Reflector { from, to: from + (run.normalize() else vec2(0, 1)) * max(run.length(), 10) }
+}
+
+test "a lone bead at a ring's center stays inside it and floats, wherever the reflectors are" (
+  layout: Layout,
+  kind: Material,
+  first: Stroke,
+  second: Stroke?,
+) {
+  var plates: List<Reflector> = [first.plate(layout)]
+  if second is some(stroke) { plates.push(stroke.plate(layout)) }
+  expect_rings_to_hold(with_plates(layout, plates, kind))
 }
