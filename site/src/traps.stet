@@ -4,8 +4,8 @@ import shading { Vec2, vec2 }
 import ./beads { Bead }
 import ./chamber
 import ./material { Material }
-import ./motion { limited }
-import ./rig { Rig }
+import ./motion { bead_radius, limited }
+import ./rig { Rig, plate_radius }
 import ./safety { Reading, SafeTrap }
 import ./sound { force_at }
 import ./steering { Focus }
@@ -32,7 +32,13 @@ export fn survey(rig: Rig, foci: [Focus], floating: [Bead], poured: Material) ->
     if chamber.is_in_air(center) and not has_near(found, center, 2) { found.push(center) }
   }
 
+  found.retain(center => has_room_for_bead(rig, center))
   found.filter_map(center => safety.measure(center, at => force_at(rig, at)))
+}
+
+// Sound that runs along a plate is hardly disturbed by it, so there are traps even inside one.
+fn has_room_for_bead(rig: Rig, at: Vec2) -> Bool {
+  rig.reflectors.all(plate => (at - plate.nearest_point(at)).length() > bead_radius + plate_radius)
 }
 
 fn starts(foci: [Focus], floating: [Bead]) -> List<Vec2> {

@@ -59,6 +59,13 @@ fn expect_rings_to_hold(stage: World) {
   }
 }
 
+test "a trap keeps its ring until a plate's tip comes within 1.6 mm of its center" {
+  tip = vec2(0, each(1.5, 1.58, 1.61, 1.65, 1.75))
+  stage = with_plates(:banks, [Reflector { from: tip, to: vec2(0, 30) }], :foam)
+  expect stage.safe_traps().any(trap => trap.at.length() < 0.2) == (tip.y > 1.6)
+  expect_rings_to_hold(stage)
+}
+
 type Offset = Int where -30 <= it <= 30
 type Rung = Int where -4 <= it <= 4
 
