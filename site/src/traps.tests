@@ -66,6 +66,22 @@ test "a trap keeps its ring until a plate's tip comes within 1.6 mm of its cente
   expect_rings_to_hold(stage)
 }
 
+// Generated plates make such a trap only once in a few thousand tries.
+test "a trap that pushes inward all around, but throws its bead out, has no ring" {
+  (layout, from, to) = each(
+    // At the edge of a shadow the force swirls, and whirls a bead ever wider.
+    (Layout.banks, vec2(-6, 6), vec2(-5, -4)),
+    (Layout.ring, vec2(8, 26), vec2(-4, 10)),
+    // The center is on a ridge between two hollows.
+    (Layout.ring, vec2(43, 48), vec2(8, 48)),
+    // The center isn't quite in balance.
+    (Layout.echo, vec2(47, -19), vec2(34, 19)),
+  )
+  stage = with_plates(layout, [Reflector { from, to }], :foam)
+  expect not stage.safe_traps().is_empty()
+  expect_rings_to_hold(stage)
+}
+
 type Offset = Int where -30 <= it <= 30
 type Rung = Int where -4 <= it <= 4
 
