@@ -1,5 +1,5 @@
 // Finds the traps that are worth marking: the rungs of each ladder, and wherever else beads have
-// gathered. It only proposes places, and safety.stet decides which of them are safe.
+// gathered. It proposes places and may rule one out, but only safety.stet can call one safe.
 import shading { Vec2, vec2 }
 import ./beads { Bead }
 import ./chamber
@@ -9,6 +9,7 @@ import ./rig { Rig, plate_radius }
 import ./safety { Reading, SafeTrap }
 import ./sound { force_at }
 import ./steering { Focus }
+import ./world { step_seconds, steps_per_second }
 
 // This bounds the work when beads are strewn all over the chamber.
 const most_searches = 48
@@ -16,13 +17,18 @@ const most_searches = 48
 // A row reaches about this far from its trap, and the next rung is a little farther.
 const row_reach: F32 = 5.5
 
+// How long a doubtful trap has to keep a bead. That's about as much work as a whole frame.
+const trial_seconds = 10
+
 // Each trap is judged for the heaviest bead in it, or for the kind being poured if that's heavier.
 // Nothing is remembered from the frame before, so a mark can't outlast its trap.
 pub fn find_safe(rig: Rig, foci: [Focus], beads: [Bead], poured: Material) -> List<SafeTrap> {
   floating = beads.filter(bead => not bead.is_fallen)
-  survey(rig, foci, floating, poured).filter_map(reading => {
+  judged = survey(rig, foci, floating, poured).filter_map(reading => {
     SafeTrap.judge(reading, heaviest_near(reading.at, floating, poured))
   })
+
+  judged.filter(trap => keeps_bead(rig, trap.at, trap.material))
 }
 
 export fn survey(rig: Rig, foci: [Focus], floating: [Bead], poured: Material) -> List<Reading> {
@@ -68,20 +74,54 @@ fn heaviest_near(center: Vec2, floating: [Bead], at_least: Material) -> Material
 
 // Follows Newton's method to a nearby place where the sound just bears a bead.
 fn balance_point(rig: Rig, start: Vec2, material: Material) -> Vec2? {
-  nudge: F32 = 0.05
   var at = start
   for _ in 0..5 {
-    force = force_at(rig, at)
-    by_x = (force_at(rig, at + vec2(nudge, 0)) - force) / nudge
-    by_y = (force_at(rig, at + vec2(0, nudge)) - force) / nudge
-    determinant = by_x.cross(by_y)
-    if determinant.abs() < 0.001 { return none }
-
-    excess = force + vec2(0, F32(material.mass))
-    correction = vec2(by_y.cross(excess), excess.cross(by_x)) / determinant
+    correction = try Spring(rig, at).way_to_balance(material)
     at += limited(correction, 1)
     if correction.length() < 0.1 { return at }
   }
 
   none
+}
+
+// The edge of an echo or a shadow can put a swirl or a ridge inside a ring, which may give a bead
+// the speed to get out. Few traps have one, and most of those are harmless, so a bead is set down
+// to see.
+export fn keeps_bead(rig: Rig, center: Vec2, material: Material) -> Bool {
+  if rig.reflectors.is_empty() or Spring(rig, center).holds_still(material) { return true }
+
+  var lone: List<Bead> = [Bead { material, at: center, velocity: Vec2.zero() }]
+  for _ in 0..trial_seconds * steps_per_second {
+    lone = motion.after_step(lone, rig, step_seconds)
+    if lone[0].is_fallen or (lone[0].at - center).length() >= safety.ring_radius { return false }
+  }
+
+  true
+}
+
+// The sound's force at a place, and how it changes in a millimeter along each axis.
+data Spring { force: Vec2, by_x: Vec2, by_y: Vec2 }
+
+fn Spring.new(rig: Rig, at: Vec2) -> Spring {
+  nudge: F32 = 0.05
+  force = force_at(rig, at)
+  by_x = (force_at(rig, at + vec2(nudge, 0)) - force) / nudge
+  by_y = (force_at(rig, at + vec2(0, nudge)) - force) / nudge
+  Spring { force, by_x, by_y }
+}
+
+fn Spring.way_to_balance(self, material: Material) -> Vec2? {
+  determinant = @by_x.cross(@by_y)
+  if determinant.abs() < 0.001 { return none }
+
+  excess = @force + vec2(0, F32(material.mass))
+  vec2(@by_y.cross(excess), excess.cross(@by_x)) / determinant
+}
+
+// Whether a bead is in balance here, and would settle back if it strayed. The determinant is
+// negative on a ridge, and is more than the mean stiffness squared only in a swirl.
+fn Spring.holds_still(self, material: Material) -> Bool {
+  correction = @way_to_balance(material) else return false
+  (determinant, stiffness) = (@by_x.cross(@by_y), -(@by_x.x + @by_y.y) / 2)
+  correction.length() < 0.02 and stiffness > 0 and 0 < determinant <= stiffness * stiffness
 }

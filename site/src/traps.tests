@@ -76,6 +76,7 @@ test "a trap that pushes inward all around, but throws its bead out, has no ring
     (Layout.ring, vec2(43, 48), vec2(8, 48)),
     // The center isn't quite in balance.
     (Layout.echo, vec2(47, -19), vec2(34, 19)),
+    (Layout.echo, vec2(-24, 22), vec2(-12, 0)),
   )
   stage = with_plates(layout, [Reflector { from, to }], :foam)
   expect not stage.safe_traps().is_empty()
