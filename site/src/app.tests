@@ -65,6 +65,31 @@ test "rows of each kind of bead float in marked traps, and are counted" {
   expect tab.texts(css(".tally")) == ["126 floating + 0 fallen = 126 poured"]
 }
 
+test "rows beside an upright reflector are bright and counted, and it has no rings inside it" {
+  set_time_limit(8m)
+  tab = open_chamber()
+  tab.click("Reflector")
+  point_at(tab, 0, -20)
+  tab.pointer_down()
+  point_at(tab, 0, 20)
+  tab.pointer_up()
+  wait(1s)
+  for _ in 0..10 {
+    wait(17ms)
+    expect tab.texts(css(".tally")) == ["126 floating + 0 fallen = 126 poured"]
+  }
+
+  draw(tab)
+  expect is_steel(color_at(tab, 0, 3))
+  for x in [-1.6, 1.6] {
+    expect viewer.shows_near(tab, x, 6.2, viewer.is_wood)
+    expect viewer.shows_near(tab, x, -12.6, viewer.is_foam)
+  }
+
+  expect not viewer.has_ring(tab, 0, 0.1) and not viewer.has_ring(tab, 0, 12.6)
+  expect viewer.has_ring(tab, -0.3, -24.8) and viewer.has_ring(tab, 46, 12.6)
+}
+
 test "a dragged row follows the pointer, and its bands go with it" {
   set_time_limit(8m)
   tab = open_chamber()
