@@ -41,8 +41,24 @@ pub fn Beads.new() -> Beads {
 pub fn Beads.pour(edit self, material: Material, at: Vec2, velocity: Vec2) {
   claim @poured == old @poured + (if old @floating < capacity { 1 } else { 0 })
 
-  // Making room never costs a floating bead.
+  // The others stay just as they were, but for the oldest fallen one if its room is needed.
+  spec added = Bead { material, at, velocity }
+  spec oldest_fallen = (old @all).find_where(bead => bead.is_fallen)
+  claim if old @all.size < capacity {
+    identical(@all, old @all + [added])
+  } else if oldest_fallen is some(gone) {
+    identical(@all, (old @all)[..gone] + (old @all)[gone + 1..] + [added])
+  } else {
+    identical(self, old self)
+  }
+
+  // Making room never costs a floating bead, or changes one.
+  spec afloat = (old @all).filter(bead => not bead.is_fallen)
   claim @fallen == old @fallen
+  claim identical(
+    @all.filter(bead => not bead.is_fallen),
+    if old @floating < capacity { afloat + [added] } else { afloat },
+  )
 
   if @all.size == capacity {
     oldest = @all.find_where(bead => bead.is_fallen) else return

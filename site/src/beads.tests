@@ -27,3 +27,11 @@ test "a full chamber takes another bead only by draining a fallen one" {
   expect beads.counts() == (400, 1, 401)
   expect beads.all.size == 400 and beads.all[399].material == :glass
 }
+
+test "the bead that drains is the oldest fallen one, and the rest keep their order" {
+  var beads = Beads()
+  for k in 0..400 { beads.pour(:foam, shading.vec2(F32(k), 0), Vec2.zero()) }
+  for index in [5, 2] { beads.set_fallen(index, true) }
+  beads.pour(:wood, Vec2.zero(), Vec2.zero())
+  expect beads.all[..6].map(bead => bead.at.x) == [0, 1, 3, 4, 5, 6]
+}
