@@ -29,6 +29,16 @@ pub type Beads {
   claim @floating == @all.count(bead => not bead.is_fallen)
   claim @fallen == @all.count(bead => bead.is_fallen) + @drained
   claim @drained >= 0 and @all.size <= capacity
+  claim every method except [pour] { @are_same_as(old self) }
+
+// Whether these are the same beads, wherever they've got to and however they're counted.
+pub spec fn Beads.are_same_as(self, other: Beads) -> Bool {
+  @poured == other.poured and have_same_materials(@all, other.all)
+}
+
+pub spec fn have_same_materials(these: [Bead], those: [Bead]) -> Bool {
+  these.size == those.size and every k, bead in these { bead.material == those[k].material }
+}
 
 pub fn Beads.new() -> Beads {
   claim result.poured == 0
@@ -74,6 +84,7 @@ pub fn Beads.pour(edit self, material: Material, at: Vec2, velocity: Vec2) {
 // Records what has become of one bead. It may have landed, or been lifted again.
 pub fn Beads.update(edit self, index: Int, bead: Bead) {
   require 0 <= index < @all.size
+  proved require bead.material == @all[index].material
   claim @poured == old @poured and @all.size == old @all.size
   claim every k, now in @all {
     identical(now, if k == index { bead } else { (old @all)[k] })

@@ -18,6 +18,7 @@ pub type Hand {
   pub readonly at: Vec2? = none,
   grip: Grip = :open,
 }
+  claim if @grip is :pouring(_) { @tool == :pour }
 
 pub fn Hand.new() -> Hand { Hand {} }
 
@@ -27,6 +28,8 @@ pub fn Hand.choose(edit self, tool: Tool) {
 }
 
 pub fn Hand.press(edit self, edit world: World, at: Vec2) {
+  claim if @tool != :pour { world.beads.are_same_as(old world.beads) }
+
   @at = at
   @grip = match @tool {
     :carry => take_hold(edit world, at)
@@ -86,6 +89,8 @@ fn remove(edit world: World, target: Target) {
 }
 
 pub fn Hand.move(edit self, edit world: World, at: Vec2) {
+  claim world.beads.are_same_as(old world.beads)
+
   @at = at
   match @grip {
     :holding(target, lead) => drag(edit world, target, at + lead)
@@ -99,6 +104,8 @@ pub fn Hand.move(edit self, edit world: World, at: Vec2) {
 }
 
 pub fn Hand.release(edit self, edit world: World) {
+  claim world.beads.are_same_as(old world.beads)
+
   if @grip is :holding(:row(focus, _), _) { world.merge_into(focus) }
   @grip = :open
 }
@@ -106,6 +113,8 @@ pub fn Hand.release(edit self, edit world: World) {
 pub fn Hand.leave(edit self) { @at = none }
 
 pub fn Hand.step(edit self, edit world: World) {
+  claim if @tool != :pour { world.beads.are_same_as(old world.beads) }
+
   if @grip is :pouring(steps) and @at is some(at) {
     if steps == 0 { world.pour(world.jar, at) }
     @grip = :pouring((steps + 1) % steps_between_beads)

@@ -2,7 +2,7 @@
 // other and by what's solid. The speakers are mounted behind the beads, which pass in front of
 // them.
 import shading { Vec2, saturate, vec2 }
-import ./beads { Bead, Beads }
+import ./beads { Bead, Beads, have_same_materials }
 import ./chamber
 import ./rig { Reflector, Rig, plate_radius }
 import ./sound { Sound }
@@ -34,10 +34,14 @@ const felt_drag: F32 = 9
 pub const touching: F32 = 0.1
 
 pub fn step(edit beads: Beads, rig: Rig, seconds: F32) {
+  claim beads.are_same_as(old beads)
+
   for index, bead in after_step(beads.all, rig, seconds) { beads.update(index, bead) }
 }
 
 export fn after_step(beads: [Bead], rig: Rig, seconds: F32) -> List<Bead> {
+  claim have_same_materials(result, beads)
+
   var moved: List<Bead> = copy beads
   pairs = near_pairs(moved)
   moment = seconds / substeps

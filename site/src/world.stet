@@ -2,7 +2,7 @@
 import math { tau }
 import random
 import shading { Vec2, vec2 }
-import ./beads { Beads }
+import ./beads { Beads, capacity }
 import ./chamber
 import ./fitting
 import ./layouts { Layout }
@@ -35,6 +35,8 @@ pub type World {
   timed: (Rig, List<Focus>) = (Rig {}, []),
   rng: random.Rng = random.new(1),
 }
+  // Only pouring changes which beads there are. A step just moves them.
+  claim every method except [pour, stock, stock_ladder] { @beads.are_same_as(old @beads) }
 
 // A world with no beads in it.
 pub fn World.of(take rig: Rig, take foci: List<Focus>) -> World {
@@ -77,6 +79,9 @@ fn World.stock_ladder(edit self, focus: Focus) {
 }
 
 pub fn World.pour(edit self, material: Material, at: Vec2) {
+  claim @beads.poured == old @beads.poured + (if old @beads.floating < capacity { 1 } else { 0 })
+  claim if @beads.poured > old @beads.poured { @beads.all.last()?.material == material }
+
   (x, y) = @rng.normal32_pair()
   @beads.pour(material, chamber.nearest_in_air(at) + vec2(x, y) * 0.2, vec2(x, y) * 5)
 }
