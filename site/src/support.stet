@@ -13,30 +13,53 @@ const least_levelness: F32 = 0.707
 // In radians. Two surfaces that are closer than this to parallel make a slot, and not a wedge.
 const narrowest_wedge: F32 = 0.001
 
+// In millimeters a second. On a slope that's too steep to lie on, a bead gains more in one step.
+const resting_speed: F32 = 3
+
+// Where the force can't change by this many foam beads' weights in a millimeter, there's silence.
+const faintest_sound: F32 = 0.1
+
 // `normal` points the way that a bead is pushed. `neighbor` is none for a plate or a wall.
 data Contact { normal: Vec2, neighbor: Int? = none }
 
 // `pairs` has to include every two beads that touch.
 pub fn which_are_fallen(beads: [Bead], pairs: [(Int, Int)], rig: Rig) -> List<Bool> {
   contacts = find_contacts(beads, pairs, rig.reflectors)
+  var is_base = beads.map(is_in_tray)
+  fallen = which_are_held(is_base, beads, contacts, rig)
+  stalled = find_stalled(fallen, beads, contacts, rig)
+  if stalled.is_empty() { return fallen }
 
+  for index in stalled { is_base[index] = true }
+  which_are_held(is_base, beads, contacts, rig)
+}
+
+// The bases, and the beads that they and the plates hold up.
+fn which_are_held(
+  is_base: [Bool],
+  beads: [Bead],
+  contacts: [List<Contact>],
+  rig: Rig,
+) -> List<Bool> {
   // The beads of an arch all hold each other up, so none of them could be found first. This starts
   // with every bead instead, and strikes off those that float.
   var fallen = List.filled(beads.size, true)
-  strike_unsupported(edit fallen, beads, contacts)
+  strike_unsupported(edit fallen, is_base, contacts)
   for index, bead in beads {
-    if fallen[index] and is_borne_by_sound(bead, contacts[index], rig) { fallen[index] = false }
+    if fallen[index] and not is_base[index] and is_borne_by_sound(bead, contacts[index], rig) {
+      fallen[index] = false
+    }
   }
 
-  strike_unsupported(edit fallen, beads, contacts)
+  strike_unsupported(edit fallen, is_base, contacts)
   fallen
 }
 
-fn strike_unsupported(edit fallen: [Bool], beads: [Bead], contacts: [List<Contact>]) {
+fn strike_unsupported(edit fallen: [Bool], is_base: [Bool], contacts: [List<Contact>]) {
   loop {
     var has_changed = false
-    for index, bead in beads {
-      if fallen[index] and not is_in_tray(bead) and not is_supported(contacts[index], fallen) {
+    for index, own in contacts {
+      if fallen[index] and not is_base[index] and not is_supported(own, fallen) {
         fallen[index] = false
         has_changed = true
       }
@@ -44,6 +67,35 @@ fn strike_unsupported(edit fallen: [Bool], beads: [Bead], contacts: [List<Contac
 
     if not has_changed { return }
   }
+}
+
+// A heap can stand still for a while on a bead that's being squeezed out from under it. That bead
+// is on its way down, so no fallen bead holds the heap up, but in silence the sound can't either.
+// This goes out from what's solid, through the beads that touch in silence, to those at rest.
+fn find_stalled(fallen: [Bool], beads: [Bead], contacts: [List<Contact>], rig: Rig) -> List<Int> {
+  var is_seen: List<Bool> = copy fallen
+  var reached = List<Int>(), stalled = List<Int>()
+  for index, own in contacts {
+    if not fallen[index] and own.any(contact => contact.is_firm(fallen) and contact.lifts()) {
+      reached.push(index)
+    }
+  }
+
+  while reached.pop() is some(index) {
+    if is_seen[index] { continue }
+    is_seen[index] = true
+    if not is_silent(rig, beads[index].at) { continue }
+    if beads[index].velocity.length() < resting_speed { stalled.push(index) }
+    for contact in contacts[index] {
+      if contact.neighbor is some(neighbor) { reached.push(neighbor) }
+    }
+  }
+
+  stalled
+}
+
+fn is_silent(rig: Rig, at: Vec2) -> Bool {
+  sound.listen(rig.speakers, rig.reflectors, at).stiffness() < faintest_sound
 }
 
 fn is_supported(contacts: [Contact], fallen: [Bool]) -> Bool {
@@ -59,11 +111,12 @@ fn is_supported(contacts: [Contact], fallen: [Bool]) -> Bool {
 // A bead that hangs in a trap may just brush what's below it, and the sound would then bear it a
 // little lower too. That says nothing of a bead that's pinned under another.
 fn is_borne_by_sound(bead: Bead, contacts: [Contact], rig: Rig) -> Bool {
-  if is_in_tray(bead) or contacts.any(contact => contact.is_overhead()) { return false }
+  if contacts.any(contact => contact.is_overhead()) { return false }
   -sound.force_at(rig, bead.at + vec2(0, touching)).y >= F32(bead.material.mass)
 }
 
 fn Contact.is_firm(self, fallen: [Bool]) -> Bool { @neighbor.map(index => fallen[index]) else true }
+fn Contact.lifts(self) -> Bool { @normal.y < 0 }
 fn Contact.is_underneath(self) -> Bool { -@normal.y >= least_levelness }
 fn Contact.is_overhead(self) -> Bool { @normal.y >= least_levelness }
 

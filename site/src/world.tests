@@ -1,5 +1,5 @@
 import ./errands { Errand }
-import ./rig { Reflector }
+import ./rig { Reflector, Speaker }
 
 fn World.run(edit self, seconds: Int) {
   for _ in 0..seconds * steps_per_second { @step() }
@@ -135,4 +135,91 @@ test "in silence, beads that are at rest have fallen, and those in free fall hav
   stage.rig.reflectors.clear()
   stage.step()
   expect stage.beads.all.all(bead => not bead.is_fallen or bead.at.y > chamber.tray_top)
+}
+
+// Watches every frame of some seconds in silence. A bead that's tossed up is slow for one frame at
+// most, so one that's slow for two is at rest.
+fn World.expect_resting_beads_fallen(edit self, seconds: Int) {
+  for _ in 0..seconds * steps_per_second {
+    was_slow = @beads.all.map(bead => bead.velocity.length() < 1)
+    @step()
+    for index, bead in @beads.all {
+      if was_slow[index] and bead.velocity.length() < 1 { expect bead.is_fallen }
+    }
+  }
+}
+
+// The gap between this plate and the wall lets one bead through at a time.
+test "in silence, a heap that stalls as it drains down a steep plate has fallen" {
+  set_time_limit(2m)
+  var stage = World(:empty)
+  stage.rig.reflectors.push(Reflector { from: vec2(87, 0), to: vec2(54, -35) })
+
+  // A speaker that faces away leaves the heap in silence too.
+  if each(false, true) {
+    stage.rig.speakers.push(Speaker { at: Vec2.zero(), facing: vec2(-1, 0) })
+  }
+
+  for _ in 0..194 {
+    stage.pour(:foam, vec2(85, -30))
+    for _ in 0..3 { stage.step() }
+  }
+
+  stage.expect_resting_beads_fallen(4)
+}
+
+// A heap is squeezed, so it springs apart, and that leaves some of its beads still for a moment.
+test "a heap is on its way down as soon as its cup is taken away" {
+  var stage = World(:empty)
+  for top in [vec2(-15, -40), vec2(15, -40)] {
+    stage.rig.reflectors.push(Reflector { from: top, to: Vec2.zero() })
+  }
+
+  for _ in 0..100 {
+    stage.pour(:glass, vec2(0, -25))
+    for _ in 0..3 { stage.step() }
+  }
+
+  stage.run(1)
+  stage.expect_steady(0, 100)
+  stage.rig.reflectors.clear()
+  for _ in 0..10 {
+    stage.step()
+    expect stage.beads.floating == 100
+  }
+}
+
+type Crowd = Int where 0 <= it <= capacity
+
+// The plates make a cup or a funnel, which may be against a wall, or reach down to the tray's heap.
+test "in silence, no bead at rest is floating in a heap of any size, even as it drains" (
+  mouth: (Hundredths, Hundredths),
+  gap: Hundredths,
+  spreads: (Hundredths, Hundredths),
+  left_out: Crowd,
+  kinds: (Material, Material),
+) {
+  set_time_limit(4m)
+  var stage = World(:empty)
+  bottom = vec2(scaled(mouth.0, 87), 20 + scaled(mouth.1, 28))
+  for (side, spread) in [(F32(-1), spreads.0), (F32(1), spreads.1)] {
+    from = bottom + vec2(side * (1.8 + scaled(gap, 1.8)), 0)
+    to = from + vec2(side * (25 + scaled(spread, 25)), -35)
+    stage.rig.reflectors.push(Reflector {
+      from: chamber.nearest_in_air(from),
+      to: chamber.nearest_in_air(to),
+    })
+  }
+
+  // Ten spouts fill it far sooner than one would.
+  for k in 0..capacity - left_out {
+    stage.pour(
+      if k % 3 == 0 { kinds.0 } else { kinds.1 },
+      bottom + vec2(F32(k % 10) * 3 - 13.5, -35),
+    )
+    if k % 3 == 0 { stage.step() }
+  }
+
+  stage.run(1)
+  stage.expect_resting_beads_fallen(3)
 }
