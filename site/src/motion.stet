@@ -5,7 +5,7 @@ import shading { Vec2, saturate, vec2 }
 import ./beads { Bead, Beads, have_same_materials }
 import ./chamber
 import ./rig { Reflector, Rig, plate_radius }
-import ./sound { Sound }
+import ./sound
 import ./support
 
 pub const bead_radius: F32 = 0.9
@@ -67,15 +67,10 @@ export fn after_step(beads: [Bead], rig: Rig, seconds: F32) -> List<Bead> {
   moved
 }
 
-pub fn is_in_tray(bead: Bead) -> Bool { bead.at.y > chamber.tray_top }
+pub fn is_in_tray(bead: Bead) -> Bool { chamber.is_in_tray(bead.at) }
 
 fn accelerate(edit bead: Bead, rig: Rig, static: Vec2, seconds: F32) {
-  heard = if is_in_tray(bead) {
-    Sound {}
-  } else {
-    sound.listen(rig.speakers, rig.reflectors, bead.at)
-  }
-
+  heard = sound.heard_at(rig, bead.at)
   mass = F32(bead.material.mass)
   force = heard.force() + static + vec2(0, mass)
 

@@ -51,3 +51,18 @@ test "a bead comes to rest even in the tightest trap that a ring can make" {
   run(edit beads, bench, 4)
   expect beads.all[0].at.length() < 0.1 and beads.all[0].velocity.length() < 1
 }
+
+// Rings are judged by `force_at`, so it has to be what moves a bead, down to the tray's silence.
+test "a still bead starts off just as the measured force and its weight push it" {
+  var bench = Layout.bowls.rig()
+  for edit speaker in bench.speakers { speaker.facing = vec2(0, 1) }
+  kind = each(Material.foam, :glass)
+  at = vec2(each(-31.0, 2.0), each(-20.0, 3.0, 50.9, 51.1, 55.0))
+  force = sound.force_at(bench, at)
+  expect (force == Vec2.zero()) == (at.y > 51)
+
+  moment: F32 = 0.0001
+  bead = after_step([Bead { material: kind, at, velocity: Vec2.zero() }], bench, moment)[0]
+  in_weights = bead.velocity * (F32(kind.mass) / (gravity * moment))
+  expect (in_weights - force - vec2(0, F32(kind.mass))).length() < 0.05
+}

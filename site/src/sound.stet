@@ -5,6 +5,7 @@
 // amplitude and whose angle is its phase.
 import math { pi, tau }
 import shading { Vec2, fract, smoothstep, sqrt, vec2 }
+import ./chamber
 import ./rig { Reflector, Rig, Speaker }
 import ./timing
 
@@ -126,7 +127,12 @@ pub fn Sound.energy(self) -> F32 {
 // About the most that the force changes in a millimeter, around here.
 pub fn Sound.stiffness(self) -> F32 { @energy() * (5 * wavenumber * wavenumber * strength) }
 
-pub fn force_at(rig: Rig, at: Vec2) -> Vec2 { listen(rig.speakers, rig.reflectors, at).force() }
+// What a bead would hear. Both its motion and the judging of traps go by this.
+pub fn heard_at(rig: Rig, at: Vec2) -> Sound {
+  if chamber.is_in_tray(at) { Sound {} } else { listen(rig.speakers, rig.reflectors, at) }
+}
+
+pub fn force_at(rig: Rig, at: Vec2) -> Vec2 { heard_at(rig, at).force() }
 
 // The air's motion along a direction.
 pub fn Sound.sway(self, axis: Vec2) -> Vec2 { @sway_x * axis.x + @sway_y * axis.y }

@@ -94,9 +94,7 @@ fn find_stalled(fallen: [Bool], beads: [Bead], contacts: [List<Contact>], rig: R
   stalled
 }
 
-fn is_silent(rig: Rig, at: Vec2) -> Bool {
-  sound.listen(rig.speakers, rig.reflectors, at).stiffness() < faintest_sound
-}
+fn is_silent(rig: Rig, at: Vec2) -> Bool { sound.heard_at(rig, at).stiffness() < faintest_sound }
 
 fn is_supported(contacts: [Contact], fallen: [Bool]) -> Bool {
   for contact in contacts {

@@ -1,3 +1,4 @@
+import ./arranging
 import ./beads { Beads }
 import ./layouts { Layout }
 import ./rig { Reflector }
@@ -104,4 +105,35 @@ test "a lone bead at a ring's center stays inside it and floats, wherever the re
   var plates: List<Reflector> = [first.plate(layout)]
   if second is some(stroke) { plates.push(stroke.plate(layout)) }
   expect_rings_to_hold(with_plates(layout, plates, kind))
+}
+
+// A line of speakers, drawn as the hand draws one. They may then all be aimed at the first focus.
+data Line { from: Vec2, to: Vec2, is_aimed: Bool = true }
+
+fn line(from: Vec2, to: Vec2) -> Line { Line { from, to } }
+
+fn drawn_bench(lines: [Line], foci: [Vec2], poured: Material) -> World {
+  var bench = Rig {}
+  for stroke in lines {
+    first = bench.speakers.size
+    if not arranging.add_speaker(edit bench, stroke.from) { continue }
+    arranging.extend_line(edit bench, stroke.to)
+    if stroke.is_aimed {
+      for edit speaker in bench.speakers[first..] { arranging.aim(edit speaker, foci[0]) }
+    }
+  }
+
+  var stage = World.of(bench, foci.map(at => Focus { at }))
+  stage.jar = poured
+  stage
+}
+
+// On these benches, the waves would push back from below if they went on into the tray.
+test "no ring dips into the tray, where there's no sound to bear a bead" {
+  (first, second, focus) = each(
+    (line(vec2(65, -5), vec2(43, 20)), line(vec2(87, 48), vec2(-49, 48)), vec2(29, 47)),
+    (line(vec2(29, 48), vec2(-39, 22)), line(vec2(-87, 48), vec2(-11, 48)), vec2(-39, 48)),
+  )
+  rings = drawn_bench([first, second], [focus], :foam).safe_traps()
+  expect not rings.is_empty() and rings.all(trap => trap.at.y + 1.5 <= 51)
 }
