@@ -34,7 +34,7 @@ pub fn find_safe(rig: Rig, foci: [Focus], beads: [Bead], poured: Material) -> Li
 export fn survey(rig: Rig, foci: [Focus], floating: [Bead], poured: Material) -> List<Reading> {
   var found = List<Vec2>()
   for start in starts(foci, floating) {
-    center = balance_point(rig, start, heaviest_near(start, floating, poured)) else continue
+    center = center_near(rig, start, floating, poured) else continue
     if chamber.is_in_air(center) and not has_near(found, center, 2) { found.push(center) }
   }
 
@@ -70,6 +70,15 @@ fn heaviest_near(center: Vec2, floating: [Bead], at_least: Material) -> Material
   }
 
   heaviest
+}
+
+// A heavier bead hangs lower. The search may end among other beads than it began with, and is then
+// finished for the heaviest of those.
+fn center_near(rig: Rig, start: Vec2, floating: [Bead], poured: Material) -> Vec2? {
+  expected = heaviest_near(start, floating, poured)
+  center = try balance_point(rig, start, expected)
+  found = heaviest_near(center, floating, poured)
+  if found == expected { center } else { balance_point(rig, center, found) }
 }
 
 // Follows Newton's method to a nearby place where the sound just bears a bead.

@@ -41,6 +41,15 @@ test "a trap that no focus asked for is found by the bead in it" {
   expect found.size == 1 and found[0].material == :wood
 }
 
+test "a ring is centered for the heaviest bead in it, though a lighter one led to it" {
+  bench = World(:banks).rig
+  light = Bead { material: :foam, at: vec2(-1, 0), velocity: Vec2.zero() }
+  heavy = Bead { material: :glass, at: vec2(5, 0), velocity: Vec2.zero() }
+  found = find_safe(bench, [], [light, heavy], :foam)
+  expect found.size == 1 and found[0].material == :glass
+  expect (force_at(bench, found[0].at) - vec2(0, -6)).length() < 0.2
+}
+
 fn with_plates(layout: Layout, plates: [Reflector], poured: Material) -> World {
   var bench = layout.rig()
   bench.reflectors.extend(plates)
