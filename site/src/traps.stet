@@ -93,11 +93,11 @@ fn balance_point(rig: Rig, start: Vec2, material: Material) -> Vec2? {
   none
 }
 
-// The edge of an echo or a shadow can put a swirl or a ridge inside a ring, which may give a bead
-// the speed to get out. Few traps have one, and most of those are harmless, so a bead is set down
-// to see.
+// The edge of a beam, an echo or a shadow can put a swirl or a ridge inside a ring, which may give
+// a bead the speed to get out, and so may a shove from a wall. Few traps have one, and most of
+// those are harmless, so a bead is set down to see.
 export fn keeps_bead(rig: Rig, center: Vec2, material: Material) -> Bool {
-  if rig.reflectors.is_empty() or Spring(rig, center).holds_still(material) { return true }
+  if is_clear_of_walls(center) and Spring(rig, center).holds_still(material) { return true }
 
   var lone: List<Bead> = [Bead { material, at: center, velocity: Vec2.zero() }]
   for _ in 0..trial_seconds * steps_per_second {
@@ -106,6 +106,10 @@ export fn keeps_bead(rig: Rig, center: Vec2, material: Material) -> Bool {
   }
 
   true
+}
+
+fn is_clear_of_walls(at: Vec2) -> Bool {
+  at.x.abs() + bead_radius < chamber.half_width and at.y - bead_radius > chamber.ceiling
 }
 
 // The sound's force at a place, and how it changes in a millimeter along each axis.

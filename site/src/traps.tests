@@ -62,7 +62,7 @@ fn expect_rings_to_hold(stage: World) {
   for trap in stage.safe_traps() {
     var held = Beads()
     held.pour(trap.material, trap.at, Vec2.zero())
-    for _ in 0..3 * world.steps_per_second {
+    for _ in 0..10 * world.steps_per_second {
       motion.step(edit held, stage.rig, world.step_seconds)
       expect (held.all[0].at - trap.at).length() < 1.5 and held.floating == 1
     }
@@ -99,8 +99,8 @@ type Rung = Int where -4 <= it <= 4
 // A plate that starts beside a rung. `start` is in tenths of a millimeter, and `run` in whole ones.
 data Stroke { rung: Rung, start: (Offset, Offset), run: (Offset, Offset) }
 
-fn Stroke.plate(self, layout: Layout) -> Reflector {
-  from = layout.foci()[0].rung(@rung) + vec2(F32(@start.0), F32(@start.1)) / 10
+fn Stroke.plate(self, ladder: Focus) -> Reflector {
+  from = ladder.rung(@rung) + vec2(F32(@start.0), F32(@start.1)) / 10
   run = vec2(F32(@run.0), F32(@run.1))
   Reflector { from, to: from + (run.normalize() else vec2(0, 1)) * max(run.length(), 10) }
 }
@@ -111,8 +111,9 @@ test "a lone bead at a ring's center stays inside it and floats, wherever the re
   first: Stroke,
   second: Stroke?,
 ) {
-  var plates: List<Reflector> = [first.plate(layout)]
-  if second is some(stroke) { plates.push(stroke.plate(layout)) }
+  set_time_limit(4m)
+  var plates: List<Reflector> = [first.plate(layout.foci()[0])]
+  if second is some(stroke) { plates.push(stroke.plate(layout.foci()[0])) }
   expect_rings_to_hold(with_plates(layout, plates, kind))
 }
 
@@ -145,4 +146,67 @@ test "no ring dips into the tray, where there's no sound to bear a bead" {
   )
   rings = drawn_bench([first, second], [focus], :foam).safe_traps()
   expect not rings.is_empty() and rings.all(trap => trap.at.y + 1.5 <= 51)
+}
+
+// Generated speakers make such a trap about once in a thousand rings.
+test "a swirl beside a line of speakers has no ring, though there's no reflector" {
+  (first, second, focus) = each(
+    (line(vec2(-87, 23), vec2(-87, -48)), line(vec2(-80, -48), vec2(-50, 41)), vec2(-50, 2)),
+    (line(vec2(87, 48), vec2(-35, -48)), line(vec2(66, 48), vec2(-10, -30)), vec2(53, 25)),
+    (line(vec2(22, -48), vec2(-59, 48)), line(vec2(-87, 48), vec2(-87, -48)), vec2(-67, 6)),
+  )
+  stage = drawn_bench([first, second], [focus], :foam)
+  expect not stage.safe_traps().is_empty()
+  expect_rings_to_hold(stage)
+}
+
+test "a trap that's so near a wall that the wall shoves its bead out has no ring" {
+  lines = [
+    line(vec2(66, -48), vec2(87, -28)),
+    line(vec2(87, -48), vec2(87, -48)),
+    line(vec2(23, -6), vec2(87, 22)),
+  ]
+  stage = drawn_bench(lines, [vec2(85, -3)], :wood)
+  expect not stage.safe_traps().is_empty()
+  expect_rings_to_hold(stage)
+}
+
+type Degrees = Int where 0 <= it < 360
+type Reach = Int where 5 <= it <= 50
+type Few<T> = List<T> where it.size <= 4
+
+fn from_offsets(offsets: (Offset, Offset)) -> Vec2 { vec2(F32(offsets.0), F32(offsets.1)) }
+
+// A line across one side of a focus. `bend` turns it about the focus, in degrees.
+data Flank { distance: Reach, half_length: Reach, bend: Offset, is_aimed: Bool }
+
+fn Flank.line(self, focus: Vec2, bearing: Int) -> Line {
+  outward = shading.direction(F32(bearing + @bend).to_radians())
+  (middle, half) = (focus + outward * F32(@distance), outward.perpendicular() * F32(@half_length))
+  Line { from: middle - half, to: middle + half, is_aimed: @is_aimed }
+}
+
+// Lines that are drawn just anywhere seldom make a trap, so two of these flank the first ladder.
+test "a lone bead at a ring's center stays inside it and floats, on a bench that's drawn by hand" (
+  place: (Offset, Offset),
+  bearing: Degrees,
+  flanks: (Flank, Flank),
+  third: (Flank, Degrees)?,
+  other_ladders: Few<(Offset, Offset)>,
+  strays: Few<(Material, (Offset, Offset))>,
+  stroke: Stroke?,
+  kind: Material,
+) {
+  set_time_limit(4m)
+  focus = chamber.nearest_in_air(from_offsets(place) * vec2(3, 1.7))
+  var lines: List<Line> = [flanks.0.line(focus, bearing), flanks.1.line(focus, bearing + 180)]
+  if third is some((flank, its_bearing)) { lines.push(flank.line(focus, its_bearing)) }
+
+  var foci: List<Vec2> = [focus]
+  for offsets in other_ladders { foci.push(focus + from_offsets(offsets)) }
+  var stage = drawn_bench(lines, foci, kind)
+  if stroke is some(drawn) { stage.rig.reflectors.push(drawn.plate(stage.foci[0])) }
+  for (material, offsets) in strays { stage.pour(material, focus + from_offsets(offsets)) }
+  stage.step()
+  expect_rings_to_hold(stage)
 }
