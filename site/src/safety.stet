@@ -73,8 +73,21 @@ pub fn SafeTrap.judge(reading: Reading, material: Material) -> SafeTrap? {
 
 pub data Reading { at: Vec2, forces: Forces }
 
+// Whether these are a field's own forces, 1.5 mm from the center on every side.
+pub spec fn Reading.is_of(self, force_at: fn(Vec2) -> Vec2) -> Bool {
+  every side, (x, y) in sides {
+    force = force_at(@at + vec2(F32(x) * 0.06, F32(y) * 0.06))
+    (force.x * 1000).to_int() == Int(@forces[side].x)
+      and (force.y * 1000).to_int() == Int(@forces[side].y)
+  }
+}
+
+pub spec fn SafeTrap.reading(self) -> Reading { Reading { at: @at, forces: @forces } }
+
 // `force_at` gives the sound's force at a place, in foam beads' weights.
 pub fn measure(at: Vec2, force_at: fn(Vec2) -> Vec2) -> Reading? {
+  claim if result is some(reading) { identical(reading.at, at) and reading.is_of(force_at) }
+
   var forces: Forces = [Arrow { x: 0, y: 0 }; side_count]
   for side, (x, y) in sides {
     offset = vec2(F32(x), F32(y)) * (ring_radius / side_length)

@@ -20,9 +20,35 @@ const row_reach: F32 = 5.5
 // How long a doubtful trap has to keep a bead. That's about as much work as a whole frame.
 const trial_seconds = 10
 
+// What a ring stands for, beyond the test that its measurements have passed.
+pub spec fn is_rightly_marked(trap: SafeTrap, rig: Rig, beads: [Bead], poured: Material) -> Bool {
+  is_measured(trap.reading(), rig)
+    and is_in_the_open(trap.at, rig)
+    and is_heaviest(trap.material, trap.at, beads.filter(bead => not bead.is_fallen), poured)
+}
+
+pub spec fn is_measured(reading: Reading, rig: Rig) -> Bool {
+  reading.is_of(at => force_at(rig, at))
+}
+
+pub spec fn is_in_the_open(at: Vec2, rig: Rig) -> Bool {
+  chamber.is_in_air(at)
+    and every plate in rig.reflectors { (at - plate.nearest_point(at)).length() >= 1.6 }
+}
+
+// Whether this is the heaviest of the kind being poured and the beads within 5.5 mm.
+pub spec fn is_heaviest(kind: Material, center: Vec2, floating: [Bead], poured: Material) -> Bool {
+  row = floating.filter(bead => (bead.at - center).length() < 5.5)
+  (kind == poured or any bead in row { bead.material == kind })
+    and poured.mass <= kind.mass
+    and every bead in row { bead.material.mass <= kind.mass }
+}
+
 // Each trap is judged for the heaviest bead in it, or for the kind being poured if that's heavier.
 // Nothing is remembered from the frame before, so a mark can't outlast its trap.
 pub fn find_safe(rig: Rig, foci: [Focus], beads: [Bead], poured: Material) -> List<SafeTrap> {
+  claim every trap in result { is_rightly_marked(trap, rig, beads, poured) }
+
   floating = beads.filter(bead => not bead.is_fallen)
   judged = survey(rig, foci, floating, poured).filter_map(reading => {
     SafeTrap.judge(reading, heaviest_near(reading.at, floating, poured))
@@ -32,8 +58,14 @@ pub fn find_safe(rig: Rig, foci: [Focus], beads: [Bead], poured: Material) -> Li
 }
 
 export fn survey(rig: Rig, foci: [Focus], floating: [Bead], poured: Material) -> List<Reading> {
+  claim every reading in result {
+    is_measured(reading, rig) and is_in_the_open(reading.at, rig)
+  }
+
   var found = List<Vec2>()
   for start in starts(foci, floating) {
+    invariant every place in found { chamber.is_in_air(place) }
+
     center = center_near(rig, start, floating, poured) else continue
     if chamber.is_in_air(center) and not has_near(found, center, 2) { found.push(center) }
   }
@@ -44,6 +76,8 @@ export fn survey(rig: Rig, foci: [Focus], floating: [Bead], poured: Material) ->
 
 // Sound that runs along a plate is hardly disturbed by it, so there are traps even inside one.
 fn has_room_for_bead(rig: Rig, at: Vec2) -> Bool {
+  claim if result and chamber.is_in_air(at) { is_in_the_open(at, rig) }
+
   rig.reflectors.all(plate => (at - plate.nearest_point(at)).length() > bead_radius + plate_radius)
 }
 
@@ -63,6 +97,8 @@ fn has_near(places: [Vec2], at: Vec2, reach: F32) -> Bool {
 }
 
 fn heaviest_near(center: Vec2, floating: [Bead], at_least: Material) -> Material {
+  claim is_heaviest(result, center, floating, at_least)
+
   var heaviest = at_least
   for bead in floating {
     is_in_row = (bead.at - center).length() < row_reach
