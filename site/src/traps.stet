@@ -174,3 +174,41 @@ fn Spring.holds_still(self, material: Material) -> Bool {
   (determinant, stiffness) = (@by_x.cross(@by_y), -(@by_x.x + @by_y.y) / 2)
   correction.length() < 0.02 and stiffness > 0 and 0 < determinant <= stiffness * stiffness
 }
+
+// The harm that a ring is there to prevent, in terms of the sound itself: a bead that sinks through
+// it, or slides out of its side or its top.
+pub proof fn holds_its_row(trap: SafeTrap, rig: Rig, beads: [Bead], poured: Material) {
+  require is_rightly_marked(trap, rig, beads, poured)
+
+  spec bottom = trap.at + vec2(0, 1.5)
+  spec lift = -force_at(rig, bottom).y
+  claim lift > F32(poured.mass) and bottom.y <= chamber.tray_top
+  claim every bead in beads {
+    if not bead.is_fallen and (bead.at - trap.at).length() < 5.5 { lift > F32(bead.material.mass) }
+  }
+
+  claim force_at(rig, trap.at + vec2(1.5, 0)).x < 0
+  claim force_at(rig, trap.at + vec2(-1.5, 0)).x > 0
+  claim force_at(rig, trap.at + vec2(0, -1.5)).y > 0
+
+  safety.has_no_way_out(trap)
+  spec forces = trap.reading().forces
+  counts_truly(force_at(rig, bottom).y, forces[5].y, trap.material)
+  counts_truly(force_at(rig, trap.at + vec2(1.5, 0)).x, forces[0].x, trap.material)
+  counts_truly(force_at(rig, trap.at + vec2(-1.5, 0)).x, forces[10].x, trap.material)
+  counts_truly(force_at(rig, trap.at + vec2(0, -1.5)).y, forces[15].y, trap.material)
+}
+
+// Counting a force in thousandths can't turn it around, or make it seem to bear a bead.
+proof fn counts_truly(force: F32, counted: i32, kind: Material) {
+  require (force * 1000).to_int() == Int(counted)
+  claim if counted < 0 { force < 0 }
+  claim if counted > 0 { force > 0 }
+  claim every other: Material {
+    if other.mass <= kind.mass and -Int(counted) > kind.mass * 1000 { -force > F32(other.mass) }
+  }
+
+  prove if counted < -1000 { force < -1 }
+  prove if counted < -3000 { force < -3 }
+  prove if counted < -6000 { force < -6 }
+}

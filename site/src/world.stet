@@ -123,7 +123,11 @@ pub fn World.step(edit self) {
   motion.step(edit @beads, @rig, step_seconds)
 }
 
-pub fn World.safe_traps(self) -> List<SafeTrap> { traps.find_safe(@rig, @foci, @beads.all, @jar) }
+pub fn World.safe_traps(self) -> List<SafeTrap> {
+  claim every trap in result { traps.is_rightly_marked(trap, @rig, @beads.all, @jar) }
+
+  traps.find_safe(@rig, @foci, @beads.all, @jar)
+}
 
 fn World.retime(edit self) {
   for edit focus in @foci { fitting.fit(edit focus, @rig) }

@@ -2,7 +2,8 @@
 import gpu
 import graphics { RenderPass }
 import shading { Quad, Rgba, Vec2, abs, exp, rgb }
-import ../safety { SafeTrap }
+import ../safety
+import ../world { World }
 import ./shapes { coverage, segment }
 
 const mint = rgb(0.25, 1, 0.45)
@@ -15,9 +16,16 @@ pub fn ring(at: Vec2, radius: F32, color: Rgba) -> Outline {
   Outline { from: at, to: at, radius, color }
 }
 
-// This is the very ring on which the forces were measured.
-pub fn of_safety(trap: SafeTrap) -> Outline {
-  ring(trap.at, safety.ring_radius, mint.with_alpha(0.85))
+// These are the very rings on which the forces were measured.
+pub fn of_safety(world: World) -> List<Outline> {
+  spec safe = world.safe_traps()
+  claim result.size == safe.size and every k, outline in result {
+    identical(outline.from, safe[k].at)
+      and identical(outline.to, safe[k].at)
+      and outline.radius == 1.5
+  }
+
+  world.safe_traps().map(trap => ring(trap.at, safety.ring_radius, mint.with_alpha(0.85)))
 }
 
 pub fn draw(edit pass: RenderPass, outlines: [Outline], pixel_size: F32) {
