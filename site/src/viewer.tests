@@ -17,6 +17,18 @@ pub fn open_chamber() -> BrowserTab {
   tab
 }
 
+// The same on a small tablet.
+pub fn open_on_tablet() -> BrowserTab {
+  tab = open_blank_tab()
+  tab.add_gpu()
+  tab.add_touch_screen()
+  tab.resize(900, 560)
+  tab.visit("/")
+  tab.set_gpu_drawing(false)
+  tab.tap("Show")
+  tab
+}
+
 // The GPU is drawn in software, so it only draws just before a test looks.
 pub fn draw(tab: BrowserTab) {
   tab.set_gpu_drawing(true)
@@ -49,6 +61,16 @@ pub fn has_ring(tab: BrowserTab, x: F64, y: F64) -> Bool {
 pub fn point_at(tab: BrowserTab, x: F64, y: F64) {
   (left, top) = on_canvas(tab, x, y)
   tab.point_at(css("canvas"), left, top)
+}
+
+pub fn finger_down(tab: BrowserTab, finger: Int, x: F64, y: F64) {
+  (left, top) = on_canvas(tab, x, y)
+  tab.finger_down(css("canvas"), left, top, finger: finger)
+}
+
+pub fn finger_move(tab: BrowserTab, finger: Int, x: F64, y: F64) {
+  (left, top) = on_canvas(tab, x, y)
+  tab.finger_move(css("canvas"), left, top, finger: finger)
 }
 
 pub fn choose_layout(tab: BrowserTab, label: Str) {
