@@ -10,13 +10,14 @@ fn marked(layout: Layout, held: [Bead], poured: Material) -> List<SafeTrap> {
 }
 
 test "a bead that's set down anywhere inside a safe trap's ring stays there" {
+  set_time_limit(2m)
   (layout, kind) = (each(Layout.banks, :bowls, :ring, :echo), each(Material.foam, :wood, :glass))
   (bench, safe) = (World(layout).rig, marked(layout, [], kind))
   expect not safe.is_empty()
   for turn, trap in safe {
     var held = Beads()
     held.pour(kind, trap.at + shading.direction(F32(turn)) * 1.4, Vec2.zero())
-    for _ in 0..120 { motion.step(edit held, bench, 1.0 / 60.0) }
+    for _ in 0..600 { motion.step(edit held, bench, 1.0 / 60.0) }
     expect (held.all[0].at - trap.at).length() < 1.5
   }
 }
