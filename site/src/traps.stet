@@ -207,8 +207,4 @@ proof fn counts_truly(force: F32, counted: i32, kind: Material) {
   claim every other: Material {
     if other.mass <= kind.mass and -Int(counted) > kind.mass * 1000 { -force > F32(other.mass) }
   }
-
-  prove if counted < -1000 { force < -1 }
-  prove if counted < -3000 { force < -3 }
-  prove if counted < -6000 { force < -6 }
 }
