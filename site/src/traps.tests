@@ -172,6 +172,15 @@ test "a trap that's so near a wall that the wall shoves its bead out has no ring
   expect_rings_to_hold(stage)
 }
 
+// The valley is narrow enough to pass between two of the twenty measurements.
+test "a trap with a valley that leads out of it has no ring" {
+  stage = World.of(Layout.ring.rig(), [Focus { at: vec2(4, 24) }])
+  (center, valley) = (vec2(1.81, 11.04), vec2(1.489, -0.183))
+  expect force_at(stage.rig, center + valley).dot(valley) > 0
+  expect stage.safe_traps().any(trap => (trap.at - vec2(4, 24)).length() < 1)
+  expect not stage.safe_traps().any(trap => (trap.at - center).length() < 1)
+}
+
 type Degrees = Int where 0 <= it < 360
 type Reach = Int where 5 <= it <= 50
 type Few<T> = List<T> where it.size <= 4
