@@ -59,7 +59,20 @@ fn with_plates(layout: Layout, plates: [Reflector], poured: Material) -> World {
   stage
 }
 
+// This goes by every degree of each ring, and not by the places that the program measures.
+fn expect_rings_to_push_back(stage: World) {
+  for trap in stage.safe_traps() {
+    weight = vec2(0, F32(trap.material.mass))
+    for degrees in 0..360 {
+      outward = shading.direction(F32(degrees).to_radians())
+      force = force_at(stage.rig, trap.at + outward * 1.5)
+      expect force.dot(outward) < 0 and (force + weight).dot(outward) < 0
+    }
+  }
+}
+
 fn expect_rings_to_hold(stage: World) {
+  expect_rings_to_push_back(stage)
   for trap in stage.safe_traps() {
     var held = Beads()
     held.pour(trap.material, trap.at, Vec2.zero())
@@ -179,6 +192,26 @@ test "a trap with a valley that leads out of it has no ring" {
   expect force_at(stage.rig, center + valley).dot(valley) > 0
   expect stage.safe_traps().any(trap => (trap.at - vec2(4, 24)).length() < 1)
   expect not stage.safe_traps().any(trap => (trap.at - center).length() < 1)
+}
+
+test "every ring pushes back from all sides, wherever a layout's ladder is" (
+  layout: Layout,
+  place: (Offset, Offset),
+  kind: Material,
+) {
+  set_time_limit(4m)
+  var stage = World.of(layout.rig(), [Focus { at: from_offsets(place) }])
+  stage.jar = kind
+  expect_rings_to_push_back(stage)
+}
+
+// The force changes so sharply there that the measurements on either side give no warning.
+test "a ring that passes close by a speaker pushes back there too" {
+  (first, second, focus) = each(
+    (line(vec2(-78, 42), vec2(-87, -42)), line(vec2(-61, -47), vec2(-31, -13)), vec2(-66, -13)),
+    (line(vec2(87, -48), vec2(87, 14)), line(vec2(47, 10), vec2(75, -48)), vec2(68, -24)),
+  )
+  expect_rings_to_push_back(drawn_bench([first, second], [focus], :foam))
 }
 
 type Degrees = Int where 0 <= it < 360
