@@ -82,7 +82,7 @@ pub spec fn Reading.is_of(self, force_at: fn(Vec2) -> Vec2) -> Bool {
   }
 }
 
-pub spec fn SafeTrap.reading(self) -> Reading { Reading { at: @at, forces: @forces } }
+pub fn SafeTrap.reading(self) -> Reading { Reading { at: @at, forces: @forces } }
 
 // `force_at` gives the sound's force at a place, in foam beads' weights.
 pub fn measure(at: Vec2, force_at: fn(Vec2) -> Vec2) -> Reading? {
@@ -101,6 +101,40 @@ pub fn measure(at: Vec2, force_at: fn(Vec2) -> Vec2) -> Reading? {
 fn in_whole_numbers(force: Vec2) -> Arrow? {
   scaled = force * foam_weight
   Arrow { x: try i32.of(try scaled.x.to_int()), y: try i32.of(try scaled.y.to_int()) }
+}
+
+// Each gap between two sides is looked at in this many parts, which are under 2 degrees wide.
+const parts_of_gap = 12
+
+// In foam beads' weights. The push can sag by less than this across one part.
+const least_push: F32 = 0.05
+
+// A narrow valley can lead out of a ring between two sides that both push back. Where the field
+// `is_smooth`, a blend of those two tells where one might be, and only there is it measured.
+pub fn Reading.has_leak(self, kind: Material, is_smooth: Bool, force_at: fn(Vec2) -> Vec2) -> Bool {
+  weight = F32(kind.mass)
+  for side in 0..side_count {
+    next = (side + 1) % side_count
+    for part in 1..parts_of_gap {
+      share = F32(part) / parts_of_gap
+      outward = way_to(side).mix(way_to(next), share).normalize_or_zero()
+      blend = @forces[side].in_weights().mix(@forces[next].in_weights(), share)
+      if is_smooth and push_back(blend, outward, weight) >= weight / 3 { continue }
+      force = force_at(@at + outward * ring_radius)
+      if push_back(force, outward, weight) < least_push { return true }
+    }
+  }
+
+  false
+}
+
+fn way_to(side: Side) -> Vec2 { vec2(F32(sides[side].0), F32(sides[side].1)) }
+
+fn Arrow.in_weights(self) -> Vec2 { vec2(F32(@x), F32(@y)) / foam_weight }
+
+// With a weight hung on it or without, whichever is less.
+fn push_back(force: Vec2, outward: Vec2, weight: F32) -> F32 {
+  -force.dot(outward) - max(weight * outward.y, 0)
 }
 
 // The harm that the rule is there to prevent: a bead sliding out of a marked trap, or sinking

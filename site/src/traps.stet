@@ -54,7 +54,9 @@ pub fn find_safe(rig: Rig, foci: [Focus], beads: [Bead], poured: Material) -> Li
     SafeTrap.judge(reading, heaviest_near(reading.at, floating, poured))
   })
 
-  judged.filter(trap => keeps_bead(rig, trap.at, trap.material))
+  judged.filter(trap => {
+    is_closed(rig, trap.reading(), trap.material) and keeps_bead(rig, trap.at, trap.material)
+  })
 }
 
 export fn survey(rig: Rig, foci: [Focus], floating: [Bead], poured: Material) -> List<Reading> {
@@ -127,6 +129,14 @@ fn balance_point(rig: Rig, start: Vec2, material: Material) -> Vec2? {
   }
 
   none
+}
+
+// Within a millimeter of a speaker or a plate, the force can change abruptly.
+export fn is_closed(rig: Rig, reading: Reading, material: Material) -> Bool {
+  reach = safety.ring_radius + 1
+  is_smooth = rig.speakers.all(speaker => (speaker.at - reading.at).length() > reach)
+    and rig.reflectors.all(plate => (plate.nearest_point(reading.at) - reading.at).length() > reach)
+  not reading.has_leak(material, is_smooth, at => force_at(rig, at))
 }
 
 // The edge of a beam, an echo or a shadow can put a swirl or a ridge inside a ring, which may give
