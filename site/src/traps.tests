@@ -71,12 +71,12 @@ fn expect_rings_to_push_back(stage: World) {
   }
 }
 
-fn expect_rings_to_hold(stage: World) {
+fn expect_rings_to_hold(stage: World, seconds: Int = 10) {
   expect_rings_to_push_back(stage)
   for trap in stage.safe_traps() {
     var held = Beads()
     held.pour(trap.material, trap.at, Vec2.zero())
-    for _ in 0..10 * world.steps_per_second {
+    for _ in 0..seconds * world.steps_per_second {
       motion.step(edit held, stage.rig, world.step_seconds)
       expect (held.all[0].at - trap.at).length() < 1.5 and held.floating == 1
     }
@@ -172,6 +172,19 @@ test "a swirl beside a line of speakers has no ring, though there's no reflector
   stage = drawn_bench([first, second], [focus], :foam)
   expect not stage.safe_traps().is_empty()
   expect_rings_to_hold(stage)
+}
+
+// From the very center, these take 12 to 26 seconds to work a bead out.
+test "a trap that throws its bead out slowly has no ring" {
+  set_time_limit(2m)
+  (first, second, focus) = each(
+    (line(vec2(77, -1), vec2(17, 48)), line(vec2(-32, 20), vec2(36, -45)), vec2(13, -1)),
+    (line(vec2(87, 15), vec2(-7, 7)), line(vec2(-3, -42), vec2(80, -48)), vec2(43, -11)),
+    (line(vec2(48, 21), vec2(45, 11)), line(vec2(39, -33), vec2(87, 22)), vec2(57, 13)),
+    (line(vec2(45, 48), vec2(-18, -7)), line(vec2(35, -43), vec2(87, 16)), vec2(52, 1)),
+    (line(vec2(2, 48), vec2(-69, 48)), line(vec2(-52, 33), vec2(-32, 17)), vec2(-39, 29)),
+  )
+  expect_rings_to_hold(drawn_bench([first, second], [focus], :foam), seconds: 60)
 }
 
 test "a trap that's so near a wall that the wall shoves its bead out has no ring" {
