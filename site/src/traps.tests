@@ -71,12 +71,13 @@ fn expect_rings_to_push_back(stage: World) {
   }
 }
 
-fn expect_rings_to_hold(stage: World, seconds: Int = 10) {
+// This watches for far longer than the program's own trial does.
+fn expect_rings_to_hold(stage: World) {
   expect_rings_to_push_back(stage)
   for trap in stage.safe_traps() {
     var held = Beads()
     held.pour(trap.material, trap.at, Vec2.zero())
-    for _ in 0..seconds * world.steps_per_second {
+    for _ in 0..60 * world.steps_per_second {
       motion.step(edit held, stage.rig, world.step_seconds)
       expect (held.all[0].at - trap.at).length() < 1.5 and held.floating == 1
     }
@@ -184,7 +185,7 @@ test "a trap that throws its bead out slowly has no ring" {
     (line(vec2(45, 48), vec2(-18, -7)), line(vec2(35, -43), vec2(87, 16)), vec2(52, 1)),
     (line(vec2(2, 48), vec2(-69, 48)), line(vec2(-52, 33), vec2(-32, 17)), vec2(-39, 29)),
   )
-  expect_rings_to_hold(drawn_bench([first, second], [focus], :foam), seconds: 60)
+  expect_rings_to_hold(drawn_bench([first, second], [focus], :foam))
 }
 
 test "a trap that's so near a wall that the wall shoves its bead out has no ring" {
