@@ -17,7 +17,7 @@ const most_searches = 48
 // A row reaches about this far from its trap, and the next rung is a little farther.
 const row_reach: F32 = 5.5
 
-// How long a doubtful trap has to keep a bead. That's about as much work as a whole frame.
+// How long a doubtful trap has to keep a bead. Each trial is about as much work as a whole frame.
 const trial_seconds = 10
 
 // What a ring stands for, beyond the test that its measurements have passed.
@@ -145,7 +145,13 @@ export fn is_closed(rig: Rig, reading: Reading, material: Material) -> Bool {
 export fn keeps_bead(rig: Rig, center: Vec2, material: Material) -> Bool {
   if is_clear_of_walls(center) and Spring(rig, center).holds_still(material) { return true }
 
-  var lone: List<Bead> = [Bead { material, at: center, velocity: Vec2.zero() }]
+  // From perfect balance, a slow swirl could take longer than the trial to show.
+  aside = vec2(if center.x > 0 { -0.5 } else { 0.5 }, 0)
+  [center, center + aside].all(start => stays_in_ring(rig, center, material, start))
+}
+
+fn stays_in_ring(rig: Rig, center: Vec2, material: Material, start: Vec2) -> Bool {
+  var lone: List<Bead> = [Bead { material, at: start, velocity: Vec2.zero() }]
   for _ in 0..trial_seconds * steps_per_second {
     lone = motion.after_step(lone, rig, step_seconds)
     if lone[0].is_fallen or (lone[0].at - center).length() >= safety.ring_radius { return false }
