@@ -137,8 +137,8 @@ test "in silence, beads that are at rest have fallen, and those in free fall hav
   expect stage.beads.all.all(bead => not bead.is_fallen or bead.at.y > chamber.tray_top)
 }
 
-// Watches every frame of some seconds in silence. A bead that's tossed up is slow for one frame at
-// most, so one that's slow for two is at rest.
+// Watches every frame of some seconds, with no sound that could hold a bead. One that's tossed up
+// is slow for one frame at most, so one that's slow for two is at rest.
 fn World.expect_resting_beads_fallen(edit self, seconds: Int) {
   for _ in 0..seconds * steps_per_second {
     was_slow = @beads.all.map(bead => bead.velocity.length() < 1)
@@ -162,6 +162,19 @@ test "in silence, a heap that stalls as it drains down a steep plate has fallen"
 
   for _ in 0..194 {
     stage.pour(:foam, vec2(85, -30))
+    for _ in 0..3 { stage.step() }
+  }
+
+  stage.expect_resting_beads_fallen(4)
+}
+
+// Only the fringe of the banks' sound reaches this corner.
+test "a heap that stalls in sound too faint to hold it has fallen" {
+  set_time_limit(2m)
+  var stage = World(:banks)
+  stage.rig.reflectors.push(Reflector { from: vec2(87, 0), to: vec2(54, -35) })
+  for _ in 0..194 {
+    stage.pour(:glass, vec2(85, -30))
     for _ in 0..3 { stage.step() }
   }
 
