@@ -204,19 +204,15 @@ test "a heap is on its way down as soon as its cup is taken away" {
 
 type Crowd = Int where 0 <= it <= capacity
 
-// The plates make a cup or a funnel, which may be against a wall, or reach down to the tray's heap.
-test "in silence, no bead at rest is floating in a heap of any size, even as it drains" (
-  mouth: (Hundredths, Hundredths),
-  gap: Hundredths,
-  spreads: (Hundredths, Hundredths),
-  left_out: Crowd,
-  kinds: (Material, Material),
-) {
-  set_time_limit(4m)
+// Two plates make a cup or a funnel, which may be against a wall, or reach down to the tray's heap.
+data Hopper { mouth: (Hundredths, Hundredths), gap: Hundredths, spreads: (Hundredths, Hundredths) }
+
+fn Hopper.bottom(self) -> Vec2 { vec2(scaled(@mouth.0, 87), 20 + scaled(@mouth.1, 28)) }
+
+fn Hopper.set_up(self) -> World {
   var stage = World(:empty)
-  bottom = vec2(scaled(mouth.0, 87), 20 + scaled(mouth.1, 28))
-  for (side, spread) in [(F32(-1), spreads.0), (F32(1), spreads.1)] {
-    from = bottom + vec2(side * (1.8 + scaled(gap, 1.8)), 0)
+  for (side, spread) in [(F32(-1), @spreads.0), (F32(1), @spreads.1)] {
+    from = @bottom() + vec2(side * (1.8 + scaled(@gap, 1.8)), 0)
     to = from + vec2(side * (25 + scaled(spread, 25)), -35)
     stage.rig.reflectors.push(Reflector {
       from: chamber.nearest_in_air(from),
@@ -224,15 +220,60 @@ test "in silence, no bead at rest is floating in a heap of any size, even as it 
     })
   }
 
-  // Ten spouts fill it far sooner than one would.
-  for k in 0..capacity - left_out {
+  stage
+}
+
+// Ten spouts fill it far sooner than one would.
+fn Hopper.fill(self, edit stage: World, count: Int, kinds: (Material, Material)) {
+  for k in 0..count {
     stage.pour(
       if k % 3 == 0 { kinds.0 } else { kinds.1 },
-      bottom + vec2(F32(k % 10) * 3 - 13.5, -35),
+      @bottom() + vec2(F32(k % 10) * 3 - 13.5, -35),
     )
     if k % 3 == 0 { stage.step() }
   }
 
   stage.run(1)
+}
+
+test "in silence, no bead at rest is floating in a heap of any size, even as it drains" (
+  hopper: Hopper,
+  left_out: Crowd,
+  kinds: (Material, Material),
+) {
+  set_time_limit(4m)
+  var stage = hopper.set_up()
+  hopper.fill(edit stage, capacity - left_out, kinds)
+  stage.expect_resting_beads_fallen(3)
+}
+
+// The strongest force anywhere in the chamber, looking at every half a millimeter.
+fn World.strongest_force(self) -> F32 {
+  var strongest: F32 = 0
+  for x in -180..=180 {
+    for y in -102..=102 {
+      strongest = max(strongest, sound.force_at(@rig, vec2(F32(x), F32(y)) / 2).length())
+    }
+  }
+
+  strongest
+}
+
+test "nor is one floating in sound that can nowhere bear half of a bead" (
+  hopper: Hopper,
+  left_out: Crowd,
+  kind: Material,
+  place: (Hundredths, Hundredths),
+) {
+  set_time_limit(4m)
+  var stage = hopper.set_up()
+  at = chamber.nearest_in_air(vec2(scaled(place.0, 87), scaled(place.1, 40) - 48))
+  stage.rig.speakers.push(Speaker {
+    at,
+    facing: (hopper.bottom() - at).normalize() else vec2(0, 1),
+  })
+
+  if stage.strongest_force() > F32(kind.mass) * 0.45 { return }
+  hopper.fill(edit stage, capacity - left_out, (kind, kind))
   stage.expect_resting_beads_fallen(3)
 }
