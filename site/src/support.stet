@@ -70,8 +70,9 @@ fn strike_unsupported(edit fallen: [Bool], is_base: [Bool], contacts: [List<Cont
 }
 
 // A heap can stand still for a while on a bead that's being squeezed out from under it. That bead
-// is on its way down, so no fallen bead holds the heap up, but in silence the sound can't either.
-// This goes out from what's solid, through the beads that touch in silence, to those at rest.
+// is on its way down, so no fallen bead holds the heap up, but a faint sound can't either. This
+// goes out from what's solid, through the touching beads that the sound can't hold, to those at
+// rest.
 fn find_stalled(fallen: [Bool], beads: [Bead], contacts: [List<Contact>], rig: Rig) -> List<Int> {
   var is_seen: List<Bool> = copy fallen
   var reached = List<Int>(), stalled = List<Int>()
@@ -84,14 +85,34 @@ fn find_stalled(fallen: [Bool], beads: [Bead], contacts: [List<Contact>], rig: R
   while reached.pop() is some(index) {
     if is_seen[index] { continue }
     is_seen[index] = true
-    if not is_silent(rig, beads[index].at) { continue }
-    if beads[index].velocity.length() < resting_speed { stalled.push(index) }
-    for contact in contacts[index] {
-      if contact.neighbor is some(neighbor) { reached.push(neighbor) }
+    if not is_silent(rig, beads[index].at) {
+      // A bead that slides down by itself may be checked for a moment, even by a faint sound.
+      if not is_in_heap(index, contacts) or could_be_held(beads[index], rig) { continue }
     }
+
+    if beads[index].velocity.length() < resting_speed { stalled.push(index) }
+    reached.append(neighbors(contacts[index]))
   }
 
   stalled
+}
+
+// Whether this is one of at least three beads that touch.
+fn is_in_heap(index: Int, contacts: [List<Contact>]) -> Bool {
+  near = neighbors(contacts[index])
+  near.size >= 2 or near.any(other => neighbors(contacts[other]).size >= 2)
+}
+
+fn neighbors(contacts: [Contact]) -> List<Int> { contacts.filter_map(contact => contact.neighbor) }
+
+// Even with a steep plate's help, the sound needs 0.7 of a bead's weight to hold it. A bead may be
+// swinging through a place with no force, but a wave is then at its strongest an eighth of a
+// wavelength away. So a wave that can hold it pushes with half of its weight at one or the other.
+fn could_be_held(bead: Bead, rig: Rig) -> Bool {
+  eighth = sound.wavelength / 8
+  [vec2(0, 0), vec2(0, eighth), vec2(eighth, 0)].any(offset => {
+    sound.force_at(rig, bead.at + offset).length() >= F32(bead.material.mass) / 2
+  })
 }
 
 fn is_silent(rig: Rig, at: Vec2) -> Bool { sound.heard_at(rig, at).stiffness() < faintest_sound }

@@ -54,3 +54,13 @@ test "a bead that the sound could lift has fallen while a heavier one pins it to
   pile = after(1, [still(:foam, at), still(:glass, at - vec2(0, 1.8))], bench)
   expect pile.all(bead => bead.is_fallen)
 }
+
+test "a lone bead that a faint sound checks on a steep plate is still on its way down" {
+  var bench = World(:banks).rig
+  bench.reflectors.push(plate(vec2(87, 0), vec2(54, -35)))
+  slope = bench.reflectors[0]
+  bead = still(:glass, slope.from.mix(slope.to, 0.2) + slope.along().perpendicular() * 1.6)
+  expect bead.at.y < slope.nearest_point(bead.at).y
+  expect not is_silent(bench, bead.at) and not could_be_held(bead, bench)
+  expect which_are_fallen([bead], [], bench) == [false]
+}
