@@ -179,3 +179,14 @@ test "a row over a reflector keeps its height when it's dragged aslant, and ride
   bench.wait(60)
   expect bench.count_near(:glass, vec2(-36, -4)) == 4
 }
+
+test "a row that's been nudged against its quiet line still rides with the plate, however far" {
+  set_time_limit(2m)
+  var bench = Bench { world: World.stocked(:echo) }
+  bench.drag(:carry, vec2(-24, 11), vec2(-24, 13), 10)
+  bench.wait(60)
+  bench.drag(:carry, vec2(0, 20), vec2(0, -15), 210)
+  bench.wait(60)
+  expect bench.count_near(:glass, vec2(-24, -24)) == 4
+  expect bench.count_near(:glass, vec2(24, -24)) == 4
+}
