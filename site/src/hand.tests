@@ -1,5 +1,6 @@
 import shading { vec2 }
 import ./material { Material }
+import ./steering { Focus }
 
 type Bench { world: World, hand: Hand = Hand() }
 
@@ -189,4 +190,29 @@ test "a row that's been nudged against its quiet line still rides with the plate
   bench.wait(60)
   expect bench.count_near(:glass, vec2(-24, -24)) == 4
   expect bench.count_near(:glass, vec2(24, -24)) == 4
+}
+
+type Shift = Int where -20 <= it <= 20
+type Part = plate | speaker
+
+// The second bench starts where the first has come to rest, with nobody having carried anything.
+test "where a ladder was once dragged makes no difference when a part is moved" (
+  carried: (Shift, Shift),
+  part: Part,
+  moved: (Shift, Shift),
+) {
+  set_time_limit(4m)
+  var used = Bench { world: World(:echo) }
+  used.drag(:carry, vec2(-24, 11), vec2(-24, 11) + vec2(F32(carried.0), F32(carried.1)), 20)
+  used.wait(120)
+  foci = used.world.foci.map(focus => Focus { at: focus.at })
+  var fresh = Bench { world: World.of(used.world.rig, foci) }
+
+  from = if part == :plate { vec2(0, 20) } else { used.world.rig.speakers[9].at }
+  to = from + vec2(F32(moved.0), F32(moved.1) * 2)
+  used.drag(:carry, from, to, 60)
+  fresh.drag(:carry, from, to, 60)
+  for index, focus in used.world.foci {
+    expect (focus.at - fresh.world.foci[index].at).length() < 1
+  }
 }
