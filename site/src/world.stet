@@ -113,13 +113,18 @@ pub fn World.merge_into(edit self, index: Int) {
 
 pub fn World.step(edit self) {
   @phase = (@phase + tau * 0.6 * step_seconds).floor_mod(tau)
+
+  // An echo can hold a focus short of its goal for good. The goal goes when the parts are moved, or
+  // it would pull the focus off its row.
+  is_rearranged = @timed.0 != @rig
   for edit focus in @foci {
+    if is_rearranged { focus.goal = none }
     goal = focus.goal else continue
     focus.at = focus.at.mix(goal, glide)
     if (goal - focus.at).length() < 0.02 { focus.goal = none }
   }
 
-  if @timed.0 != @rig or @timed.1 != @foci { @retime() }
+  if is_rearranged or @timed.1 != @foci { @retime() }
   motion.step(edit @beads, @rig, step_seconds)
 }
 
