@@ -82,6 +82,21 @@ test "beads that are wedged and piled in a narrow V have fallen" {
   expect stage.beads.all.all(bead => bead.at.y < 20)
 }
 
+test "foam that's pinched in a narrow V under glass isn't pushed through a plate" {
+  var stage = World(:empty)
+  for top in [vec2(-4, -40), vec2(4, -40)] {
+    stage.rig.reflectors.push(Reflector { from: top, to: vec2(0, 30) })
+  }
+
+  for k in 0..40 {
+    stage.pour(if k < 10 { :foam } else { :glass }, vec2(0, -35))
+    for _ in 0..3 { stage.step() }
+  }
+
+  stage.run(3)
+  expect stage.beads.all.count(bead => bead.at.y > 30) == 0
+}
+
 // Generated numbers lean toward 0 and the ends of their range, where the exact cases are.
 type Hundredths = Int where -100 <= it <= 100
 type Handful = List<Material> where it.size <= 16
