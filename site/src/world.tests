@@ -292,3 +292,39 @@ test "nor is one floating in sound that can nowhere bear half of a bead" (
   hopper.fill(edit stage, capacity - left_out, (kind, kind))
   stage.expect_resting_beads_fallen(3)
 }
+
+fn passes_through(plate: Reflector, from: Vec2, to: Vec2) -> Bool {
+  (span, path) = (plate.to - plate.from, to - from)
+  span.cross(from - plate.from) * span.cross(to - plate.from) < 0
+    and path.cross(plate.from - from) * path.cross(plate.to - from) < 0
+}
+
+// The plates make a V of any width and lean, which a third may divide. The light beads go in first.
+test "no bead passes through a plate that's standing still, whatever lies on it" (
+  lean: Hundredths,
+  width: Hundredths,
+  divider: Hundredths?,
+  left_out: Hundredths,
+  kinds: (Material, Material),
+) {
+  set_time_limit(4m)
+  var stage = World(:empty)
+  (mouth, half) = (vec2(scaled(lean, 20), -40), 4 + scaled(width, 20).abs())
+  var tops: List<F32> = [-half, half]
+  if divider is some(share) { tops.push(scaled(share, half)) }
+  for top in tops {
+    stage.rig.reflectors.push(Reflector { from: mouth + vec2(top, 0), to: vec2(0, 30) })
+  }
+
+  for frame in 0..6 * steps_per_second {
+    if frame % 3 == 0 and frame / 3 < 100 - left_out.abs() {
+      stage.pour(if frame < 30 { kinds.0 } else { kinds.1 }, mouth - vec2(0, 4))
+    }
+
+    before = stage.beads.all.map(bead => bead.at)
+    stage.step()
+    for index, bead in stage.beads.all {
+      expect not stage.rig.reflectors.any(plate => passes_through(plate, before[index], bead.at))
+    }
+  }
+}
