@@ -137,15 +137,33 @@ fn collide(edit beads: [Bead], first: Int, second: Int, seconds: F32) {
 }
 
 fn stop_at_solids(edit bead: Bead, reflectors: [Reflector], seconds: F32) {
-  for reflector in reflectors {
-    away = bead.at - reflector.nearest_point(bead.at)
-    stop_at(edit bead, away.normalize_or_zero(), away.length() - plate_radius, seconds)
+  for plate in reflectors { stop_at_plate(edit bead, plate, seconds) }
+  for index, first in reflectors {
+    for second in reflectors[index + 1..] { stop_in_wedge(edit bead, first, second, seconds) }
   }
 
   at = bead.at
   stop_at(edit bead, vec2(-at.x.sign(), 0), chamber.half_width - at.x.abs(), seconds)
   stop_at(edit bead, vec2(0, 1), at.y - chamber.ceiling, seconds)
   stop_at(edit bead, vec2(0, -1), chamber.tray_bottom - at.y, seconds)
+}
+
+fn stop_at_plate(edit bead: Bead, plate: Reflector, seconds: F32) {
+  away = bead.at - plate.nearest_point(bead.at)
+  stop_at(edit bead, away.normalize_or_zero(), away.length() - plate_radius, seconds)
+}
+
+// In a narrow wedge each plate only turns a bead toward the other, and one would have to give way.
+// So the bead is also kept from using up more than the sum of its two gaps.
+fn stop_in_wedge(edit bead: Bead, first: Reflector, second: Reflector, seconds: F32) {
+  (one, other) = (bead.at - first.nearest_point(bead.at), bead.at - second.nearest_point(bead.at))
+  out = one.normalize_or_zero() + other.normalize_or_zero()
+  gaps = one.length() + other.length() - 2 * (bead_radius + plate_radius)
+  excess = -bead.velocity.dot(out) - max(gaps, 0) / seconds
+  if excess <= 0 or out.length() <= support.narrowest_wedge { return }
+
+  bead.velocity += out * (excess / out.length_squared())
+  for plate in [first, second] { stop_at_plate(edit bead, plate, seconds) }
 }
 
 // Keeps a bead out of a surface that's `distance` from its center.

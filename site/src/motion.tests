@@ -66,3 +66,11 @@ test "a still bead starts off just as the measured force and its weight push it"
   in_weights = bead.velocity * (F32(kind.mass) / (gravity * moment))
   expect (in_weights - force - vec2(0, F32(kind.mass))).length() < 0.05
 }
+
+test "a bead that's squeezed between two parallel plates slides on down" {
+  plates = [F32(-87), -84.312].map(x => Reflector { from: vec2(x, 25), to: vec2(x, -10) })
+  var beads = Beads()
+  beads.pour(:foam, vec2(-85.9, each(-7.0, 0.0, 4.7)), Vec2.zero())
+  run(edit beads, Rig { reflectors: plates }, 3)
+  expect is_in_tray(beads.all[0])
+}

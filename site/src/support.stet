@@ -11,7 +11,7 @@ import ./sound
 const least_levelness: F32 = 0.707
 
 // In radians. Two surfaces that are closer than this to parallel make a slot, and not a wedge.
-const narrowest_wedge: F32 = 0.001
+pub const narrowest_wedge: F32 = 0.001
 
 // In millimeters a second. On a slope that's too steep to lie on, a bead gains more in one step.
 const resting_speed: F32 = 3
