@@ -216,3 +216,15 @@ test "where a ladder was once dragged makes no difference when a part is moved" 
     expect (focus.at - fresh.world.foci[index].at).length() < 1
   }
 }
+
+fn five_ladders() -> Bench {
+  var bench = Bench { world: World.stocked(:banks) }
+  for x in [F32(-70), 70] { bench.tap(:trap, vec2(x, 0)) }
+  bench
+}
+
+test "asking for a sixth ladder where one already stands costs no other" {
+  var bench = five_ladders()
+  bench.tap(:trap, vec2(2, 0))
+  expect bench.world.foci.map(focus => focus.at.x).sorted() == [-70, -46, 2, 46, 70]
+}
