@@ -228,3 +228,14 @@ test "asking for a sixth ladder where one already stands costs no other" {
   bench.tap(:trap, vec2(2, 0))
   expect bench.world.foci.map(focus => focus.at.x).sorted() == [-70, -46, 2, 46, 70]
 }
+
+test "a ladder far from a press is given up only if there's no other way to make room" (
+  place: (Shift, Shift),
+) {
+  var bench = five_ladders()
+  at = vec2(F32(place.0) * 4, F32(place.1))
+  far = bench.world.foci.map(focus => focus.at).filter(other => (other - at).length() > 12)
+  bench.tap(:trap, at)
+  kept = far.count(other => bench.world.foci.any(focus => focus.at == other))
+  expect kept == min(far.size, 4) and bench.world.foci.size == kept + 1
+}
