@@ -90,24 +90,28 @@ pub fn World.steer(edit self, focus: Int, goal: Vec2) {
   @foci[focus].goal = chamber.nearest_in_air(goal)
 }
 
-// Returns the new focus's index. If there's no room for it, it replaces the one that has the fewest
-// beads around it.
-pub fn World.add_focus(edit self, at: Vec2) -> Int {
+// Returns the new focus's index. If there's no room for it, it replaces one that it would join
+// anyway, or else the one that has the fewest beads around it.
+pub fn World.add_focus(edit self, place: Vec2) -> Int {
+  at = chamber.nearest_in_air(place)
   if @foci.size >= most_foci {
     floating = @beads.all.filter(bead => not bead.is_fallen)
-    @foci.sort_by(focus => -floating.count(bead => (bead.at - focus.at).length() < 20))
+    @foci.sort_by(focus => {
+      (would_fight(focus.at, at), -floating.count(bead => (bead.at - focus.at).length() < 20))
+    })
     @foci.truncate(most_foci - 1)
   }
 
-  @foci.push(Focus { at: chamber.nearest_in_air(at) })
+  @foci.push(Focus { at })
   @foci.size - 1
 }
 
-// Two foci within a wavelength would only fight, so the one that was set down takes the other's
-// place.
+fn would_fight(one: Vec2, other: Vec2) -> Bool { (one - other).length() <= sound.wavelength }
+
+// The focus that was set down takes the place of any that it would only fight.
 pub fn World.merge_into(edit self, index: Int) {
   kept = @foci.remove(index)
-  @foci.retain(other => (other.at - (kept.goal else kept.at)).length() > sound.wavelength)
+  @foci.retain(other => not would_fight(other.at, kept.goal else kept.at))
   @foci.push(kept)
 }
 
