@@ -44,6 +44,15 @@ test "choosing glass takes the ring off a trap that's only safe for foam" {
   expect not viewer.has_ring(tab, 0, -24.9) and viewer.has_ring(tab, 0, 0.1)
 }
 
+test "rings are still judged for glass after a layout is chosen" {
+  set_time_limit(8m)
+  tab = open_chamber()
+  tab.click("Pour glass")
+  choose_layout(tab, "Two banks")
+  draw(tab)
+  expect not viewer.has_ring(tab, 0, -24.9) and viewer.has_ring(tab, 0, 0.1)
+}
+
 test "another layout shows its reflector, and the shadow behind it" {
   set_time_limit(8m)
   tab = open_chamber()
