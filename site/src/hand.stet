@@ -2,6 +2,7 @@
 import shading { Vec2 }
 import ./arranging
 import ./chamber { nearest_in_air }
+import ./material { Material }
 import ./targets { Target }
 import ./world { World }
 
@@ -12,19 +13,29 @@ pub type Tool = carry | pour | trap | speakers | reflector | remove
 // `lead` goes from the pointer to what it holds, so that nothing jumps when it's picked up.
 type Grip = open | holding(target: Target, lead: Vec2) | pouring(steps: Int) | laying | removing
 
-// `at` is none while the pointer is away.
+// `jar` is the kind of bead that was last chosen for pouring. `at` is none while the pointer is
+// away.
 pub type Hand {
   pub readonly tool: Tool = :carry,
+  pub readonly jar: Material = :foam,
   pub readonly at: Vec2? = none,
   grip: Grip = :open,
 }
   claim if @grip is :pouring(_) { @tool == :pour }
+  claim every method except [choose_jar] { @jar == old @jar }
 
 pub fn Hand.new() -> Hand { Hand {} }
 
 pub fn Hand.choose(edit self, tool: Tool) {
   @tool = tool
   @grip = :open
+}
+
+pub fn Hand.choose_jar(edit self, kind: Material) {
+  claim @jar == kind
+
+  @jar = kind
+  @choose(:pour)
 }
 
 pub fn Hand.press(edit self, edit world: World, at: Vec2) {

@@ -1,5 +1,4 @@
 import shading { vec2 }
-import ./material { Material }
 import ./steering { Focus }
 
 type Bench { world: World, hand: Hand = Hand() }

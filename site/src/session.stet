@@ -70,7 +70,8 @@ pub fn choose_tool(tool: Tool) {
 pub fn choose_jar(kind: Material) {
   if @attempt is not none { return }
   @world.jar = kind
-  choose_tool(:pour)
+  @show = none
+  @hand.choose_jar(kind)
 }
 
 // The arrow keys move the last focus, which is the one that was set down most recently.

@@ -99,6 +99,7 @@ pub fn World.add_focus(edit self, place: Vec2) -> Int {
     @foci.sort_by(focus => {
       (would_fight(focus.at, at), -floating.count(bead => (bead.at - focus.at).length() < 20))
     })
+
     @foci.truncate(most_foci - 1)
   }
 

@@ -2,7 +2,9 @@
 import gpu
 import graphics { RenderPass }
 import shading { Quad, Rgba, Vec2, abs, exp, rgb }
+import ../hand { Hand }
 import ../safety
+import ../traps
 import ../world { World }
 import ./shapes { coverage, segment }
 
@@ -17,8 +19,12 @@ pub fn ring(at: Vec2, radius: F32, color: Rgba) -> Outline {
 }
 
 // These are the very rings on which the forces were measured.
-pub fn of_safety(world: World) -> List<Outline> {
+pub fn of_safety(world: World, hand: Hand) -> List<Outline> {
   spec safe = world.safe_traps()
+  claim every trap in safe {
+    traps.is_rightly_marked(trap, world.rig, world.beads.all, hand.jar)
+  }
+
   claim result.size == safe.size and every k, outline in result {
     identical(outline.from, safe[k].at)
       and identical(outline.to, safe[k].at)

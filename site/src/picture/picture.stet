@@ -23,7 +23,7 @@ pub fn draw(canvas: HTMLCanvasElement) {
     pass.camera = camera
     bands.draw(edit pass, pressures, strobe, pixel_size)
     hardware.draw(edit pass, world.rig, pixel_size)
-    marks.draw(edit pass, marks.of_safety(world), pixel_size)
+    marks.draw(edit pass, marks.of_safety(world, session.hand), pixel_size)
     beadwork.draw(edit pass, world.beads.all, pixel_size)
     marks.draw(edit pass, overlay(), pixel_size)
   })
