@@ -45,7 +45,7 @@ pub fn Hand.press(edit self, edit world: World, at: Vec2) {
   @grip = match @tool {
     :carry => take_hold(edit world, at)
     :pour => {
-      world.pour(world.jar, at)
+      world.pour(@jar, at)
       :pouring(1)
     }
     :trap => :holding(:row(world.add_focus(at), Vec2.zero()), Vec2.zero())
@@ -127,7 +127,7 @@ pub fn Hand.step(edit self, edit world: World) {
   claim if @tool != :pour { world.beads.are_same_as(old world.beads) }
 
   if @grip is :pouring(steps) and @at is some(at) {
-    if steps == 0 { world.pour(world.jar, at) }
+    if steps == 0 { world.pour(@jar, at) }
     @grip = :pouring((steps + 1) % steps_between_beads)
   }
 }

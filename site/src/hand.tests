@@ -87,7 +87,7 @@ test "a bead on an arc around a lone focus is carried by that focus" {
 
 test "the jar pours twenty beads a second, until it's let go" {
   var bench = Bench { world: World(:banks) }
-  bench.world.jar = :wood
+  bench.hand.choose_jar(:wood)
   bench.drag(:pour, vec2(0, -20), vec2(0, -20), 59)
   bench.wait(30)
   expect bench.world.beads.all.count(bead => bead.material == :wood) == 20
@@ -105,7 +105,7 @@ test "two drawn lines of speakers face each other, and hold a bead between them"
   bench.tap(:pour, vec2(0, 0))
   bench.wait(120)
   expect bench.count_near(:foam, vec2(0, 0)) == 1
-  expect bench.world.safe_traps().size >= 5
+  expect bench.world.safe_traps(:foam).size >= 5
 }
 
 test "a speaker is moved by its dial, and aimed by its horn" {
@@ -133,7 +133,7 @@ test "sweeping away one bank drops every bead, and leaves no trap marked" {
   bench.drag(:remove, vec2(-85, 44), vec2(85, 44), 60)
   bench.wait(240)
   expect bench.world.rig.speakers.size == 28
-  expect bench.world.beads.floating == 0 and bench.world.safe_traps().is_empty()
+  expect bench.world.beads.floating == 0 and bench.world.safe_traps(:foam).is_empty()
 }
 
 type Gesture = pick(Tool) | press(i8, i8) | move(i8, i8) | release | leave

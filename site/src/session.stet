@@ -69,7 +69,6 @@ pub fn choose_tool(tool: Tool) {
 
 pub fn choose_jar(kind: Material) {
   if @attempt is not none { return }
-  @world.jar = kind
   @show = none
   @hand.choose_jar(kind)
 }

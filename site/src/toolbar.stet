@@ -72,7 +72,7 @@ view ToolButton(tool: Tool, icon: icons.Drawing, label: Str) {
 // An errand has to be done with the beads that it starts with.
 view JarButton(kind: Material) {
   <button
-    aria-pressed={session.hand.tool == :pour and session.world.jar == kind}
+    aria-pressed={session.hand.tool == :pour and session.hand.jar == kind}
     disabled={session.attempt is not none}
     on.click={session.choose_jar(kind)}
   >

@@ -51,17 +51,15 @@ test "a ring is centered for the heaviest bead in it, though a lighter one led t
   expect (force_at(bench, found[0].at) - vec2(0, -6)).length() < 0.2
 }
 
-fn with_plates(layout: Layout, plates: [Reflector], poured: Material) -> World {
+fn with_plates(layout: Layout, plates: [Reflector]) -> World {
   var bench = layout.rig()
   bench.reflectors.extend(plates)
-  var stage = World.of(bench, layout.foci())
-  stage.jar = poured
-  stage
+  World.of(bench, layout.foci())
 }
 
 // This goes by every degree of each ring, and not by the places that the program measures.
-fn expect_rings_to_push_back(stage: World) {
-  for trap in stage.safe_traps() {
+fn expect_rings_to_push_back(stage: World, jar: Material) {
+  for trap in stage.safe_traps(jar) {
     weight = vec2(0, F32(trap.material.mass))
     for degrees in 0..360 {
       outward = shading.direction(F32(degrees).to_radians())
@@ -72,9 +70,9 @@ fn expect_rings_to_push_back(stage: World) {
 }
 
 // This watches for far longer than the program's own trial does.
-fn expect_rings_to_hold(stage: World) {
-  expect_rings_to_push_back(stage)
-  for trap in stage.safe_traps() {
+fn expect_rings_to_hold(stage: World, jar: Material) {
+  expect_rings_to_push_back(stage, jar)
+  for trap in stage.safe_traps(jar) {
     var held = Beads()
     held.pour(trap.material, trap.at, Vec2.zero())
     for _ in 0..60 * world.steps_per_second {
@@ -86,9 +84,9 @@ fn expect_rings_to_hold(stage: World) {
 
 test "a trap keeps its ring until a plate's tip comes within 1.6 mm of its center" {
   tip = vec2(0, each(1.5, 1.58, 1.61, 1.65, 1.75))
-  stage = with_plates(:banks, [Reflector { from: tip, to: vec2(0, 30) }], :foam)
-  expect stage.safe_traps().any(trap => trap.at.length() < 0.2) == (tip.y > 1.6)
-  expect_rings_to_hold(stage)
+  stage = with_plates(:banks, [Reflector { from: tip, to: vec2(0, 30) }])
+  expect stage.safe_traps(:foam).any(trap => trap.at.length() < 0.2) == (tip.y > 1.6)
+  expect_rings_to_hold(stage, :foam)
 }
 
 // Generated plates make such a trap only once in a few thousand tries.
@@ -103,9 +101,9 @@ test "a trap that pushes inward all around, but throws its bead out, has no ring
     (Layout.echo, vec2(47, -19), vec2(34, 19)),
     (Layout.echo, vec2(-24, 22), vec2(-12, 0)),
   )
-  stage = with_plates(layout, [Reflector { from, to }], :foam)
-  expect not stage.safe_traps().is_empty()
-  expect_rings_to_hold(stage)
+  stage = with_plates(layout, [Reflector { from, to }])
+  expect not stage.safe_traps(:foam).is_empty()
+  expect_rings_to_hold(stage, :foam)
 }
 
 type Offset = Int where -30 <= it <= 30
@@ -129,7 +127,7 @@ test "a lone bead at a ring's center stays inside it and floats, wherever the re
   set_time_limit(4m)
   var plates: List<Reflector> = [first.plate(layout.foci()[0])]
   if second is some(stroke) { plates.push(stroke.plate(layout.foci()[0])) }
-  expect_rings_to_hold(with_plates(layout, plates, kind))
+  expect_rings_to_hold(with_plates(layout, plates), kind)
 }
 
 // A line of speakers, drawn as the hand draws one. They may then all be aimed at the first focus.
@@ -137,7 +135,7 @@ data Line { from: Vec2, to: Vec2, is_aimed: Bool = true }
 
 fn line(from: Vec2, to: Vec2) -> Line { Line { from, to } }
 
-fn drawn_bench(lines: [Line], foci: [Vec2], poured: Material) -> World {
+fn drawn_bench(lines: [Line], foci: [Vec2]) -> World {
   var bench = Rig {}
   for stroke in lines {
     first = bench.speakers.size
@@ -148,9 +146,7 @@ fn drawn_bench(lines: [Line], foci: [Vec2], poured: Material) -> World {
     }
   }
 
-  var stage = World.of(bench, foci.map(at => Focus { at }))
-  stage.jar = poured
-  stage
+  World.of(bench, foci.map(at => Focus { at }))
 }
 
 // On these benches, the waves would push back from below if they went on into the tray.
@@ -159,7 +155,7 @@ test "no ring dips into the tray, where there's no sound to bear a bead" {
     (line(vec2(65, -5), vec2(43, 20)), line(vec2(87, 48), vec2(-49, 48)), vec2(29, 47)),
     (line(vec2(29, 48), vec2(-39, 22)), line(vec2(-87, 48), vec2(-11, 48)), vec2(-39, 48)),
   )
-  rings = drawn_bench([first, second], [focus], :foam).safe_traps()
+  rings = drawn_bench([first, second], [focus]).safe_traps(:foam)
   expect not rings.is_empty() and rings.all(trap => trap.at.y + 1.5 <= 51)
 }
 
@@ -170,9 +166,9 @@ test "a swirl beside a line of speakers has no ring, though there's no reflector
     (line(vec2(87, 48), vec2(-35, -48)), line(vec2(66, 48), vec2(-10, -30)), vec2(53, 25)),
     (line(vec2(22, -48), vec2(-59, 48)), line(vec2(-87, 48), vec2(-87, -48)), vec2(-67, 6)),
   )
-  stage = drawn_bench([first, second], [focus], :foam)
-  expect not stage.safe_traps().is_empty()
-  expect_rings_to_hold(stage)
+  stage = drawn_bench([first, second], [focus])
+  expect not stage.safe_traps(:foam).is_empty()
+  expect_rings_to_hold(stage, :foam)
 }
 
 // From the very center, these take 12 to 26 seconds to work a bead out.
@@ -185,7 +181,7 @@ test "a trap that throws its bead out slowly has no ring" {
     (line(vec2(45, 48), vec2(-18, -7)), line(vec2(35, -43), vec2(87, 16)), vec2(52, 1)),
     (line(vec2(2, 48), vec2(-69, 48)), line(vec2(-52, 33), vec2(-32, 17)), vec2(-39, 29)),
   )
-  expect_rings_to_hold(drawn_bench([first, second], [focus], :foam))
+  expect_rings_to_hold(drawn_bench([first, second], [focus]), :foam)
 }
 
 test "a trap that's so near a wall that the wall shoves its bead out has no ring" {
@@ -194,9 +190,9 @@ test "a trap that's so near a wall that the wall shoves its bead out has no ring
     line(vec2(87, -48), vec2(87, -48)),
     line(vec2(23, -6), vec2(87, 22)),
   ]
-  stage = drawn_bench(lines, [vec2(85, -3)], :wood)
-  expect not stage.safe_traps().is_empty()
-  expect_rings_to_hold(stage)
+  stage = drawn_bench(lines, [vec2(85, -3)])
+  expect not stage.safe_traps(:wood).is_empty()
+  expect_rings_to_hold(stage, :wood)
 }
 
 // The valley is narrow enough to pass between two of the twenty measurements.
@@ -204,8 +200,8 @@ test "a trap with a valley that leads out of it has no ring" {
   stage = World.of(Layout.ring.rig(), [Focus { at: vec2(4, 24) }])
   (center, valley) = (vec2(1.81, 11.04), vec2(1.489, -0.183))
   expect force_at(stage.rig, center + valley).dot(valley) > 0
-  expect stage.safe_traps().any(trap => (trap.at - vec2(4, 24)).length() < 1)
-  expect not stage.safe_traps().any(trap => (trap.at - center).length() < 1)
+  expect stage.safe_traps(:foam).any(trap => (trap.at - vec2(4, 24)).length() < 1)
+  expect not stage.safe_traps(:foam).any(trap => (trap.at - center).length() < 1)
 }
 
 test "every ring pushes back from all sides, wherever a layout's ladder is" (
@@ -214,9 +210,7 @@ test "every ring pushes back from all sides, wherever a layout's ladder is" (
   kind: Material,
 ) {
   set_time_limit(4m)
-  var stage = World.of(layout.rig(), [Focus { at: from_offsets(place) }])
-  stage.jar = kind
-  expect_rings_to_push_back(stage)
+  expect_rings_to_push_back(World.of(layout.rig(), [Focus { at: from_offsets(place) }]), kind)
 }
 
 // The force changes so sharply there that the measurements on either side give no warning.
@@ -225,7 +219,7 @@ test "a ring that passes close by a speaker pushes back there too" {
     (line(vec2(-78, 42), vec2(-87, -42)), line(vec2(-61, -47), vec2(-31, -13)), vec2(-66, -13)),
     (line(vec2(87, -48), vec2(87, 14)), line(vec2(47, 10), vec2(75, -48)), vec2(68, -24)),
   )
-  expect_rings_to_push_back(drawn_bench([first, second], [focus], :foam))
+  expect_rings_to_push_back(drawn_bench([first, second], [focus]), :foam)
 }
 
 type Degrees = Int where 0 <= it < 360
@@ -261,9 +255,9 @@ test "a lone bead at a ring's center stays inside it and floats, on a bench that
 
   var foci: List<Vec2> = [focus]
   for offsets in other_ladders { foci.push(focus + from_offsets(offsets)) }
-  var stage = drawn_bench(lines, foci, kind)
+  var stage = drawn_bench(lines, foci)
   if stroke is some(drawn) { stage.rig.reflectors.push(drawn.plate(stage.foci[0])) }
   for (material, offsets) in strays { stage.pour(material, focus + from_offsets(offsets)) }
   stage.step()
-  expect_rings_to_hold(stage)
+  expect_rings_to_hold(stage, kind)
 }

@@ -23,13 +23,11 @@ pub const most_foci = 5
 // A focus closes this share of the way to its goal at each step, which smooths a pointer's jerks.
 const glide: F32 = 0.11
 
-// `phase` is how far the sound has got through its cycle, slowed down enough to watch. `jar` is the
-// kind of bead that's chosen for pouring. `timed` has the rig and the foci as they were when the
-// timings were last worked out.
+// `phase` is how far the sound has got through its cycle, slowed down enough to watch. `timed` has
+// the rig and the foci as they were when the timings were last worked out.
 pub type World {
   pub rig: Rig,
   pub foci: List<Focus>,
-  pub jar: Material = :foam,
   pub readonly beads: Beads = Beads(),
   pub readonly phase: F32 = 0,
   timed: (Rig, List<Focus>) = (Rig {}, []),
@@ -133,10 +131,10 @@ pub fn World.step(edit self) {
   motion.step(edit @beads, @rig, step_seconds)
 }
 
-pub fn World.safe_traps(self) -> List<SafeTrap> {
-  claim every trap in result { traps.is_rightly_marked(trap, @rig, @beads.all, @jar) }
+pub fn World.safe_traps(self, jar: Material) -> List<SafeTrap> {
+  claim every trap in result { traps.is_rightly_marked(trap, @rig, @beads.all, jar) }
 
-  traps.find_safe(@rig, @foci, @beads.all, @jar)
+  traps.find_safe(@rig, @foci, @beads.all, jar)
 }
 
 fn World.retime(edit self) {

@@ -14,7 +14,7 @@ fn World.expect_steady(edit self, floating: Int, fallen: Int) {
 }
 
 fn World.has_ring_around(self, at: Vec2) -> Bool {
-  @safe_traps().any(trap => (trap.at - at).length() < 1.5)
+  @safe_traps(:foam).any(trap => (trap.at - at).length() < 1.5)
 }
 
 // Two banks, five seconds after a reflector was stood through its middle ladder.
@@ -32,7 +32,7 @@ test "rows that hang beside an upright or a leaning reflector are all floating" 
 
 test "an upright reflector takes the rings that would be inside it, and no others" {
   stage = divided_banks(0)
-  rings = stage.safe_traps().map(trap => trap.at)
+  rings = stage.safe_traps(:foam).map(trap => trap.at)
   expect not rings.any(at => at.x.abs() <= 1.6 and at.y.abs() <= 20)
   expect stage.has_ring_around(vec2(0, -25)) and stage.has_ring_around(vec2(0, 25))
   expect (rings.count(at => at.x < -40), rings.count(at => at.x > 40)) == (9, 9)
@@ -45,7 +45,7 @@ test "a ladder that's carried up to the wall never has a ring where a bead would
     carried = min(F32(frame) * step_seconds / 4, 1)
     stage.steer(0, vec2(-50, 14).mix(vec2(-1, 14), carried))
     stage.step()
-    rings = stage.safe_traps().map(trap => trap.at)
+    rings = stage.safe_traps(:foam).map(trap => trap.at)
     expect rings.all(at => (at - vec2(0, at.y.clamp(2, 38))).length() > 1.6)
   }
 }

@@ -13,7 +13,7 @@ const chalk = rgb(1, 0.9, 0.7)
 
 pub fn outlines(world: World, hand: Hand) -> List<Outline> {
   at = hand.at else return []
-  if hand.tool == :pour { return funnel(at, world.jar) }
+  if hand.tool == :pour { return funnel(at, hand.jar) }
 
   target = hand.target(world) else return []
   [around(world, target, at, chalk.with_alpha(if hand.is_holding() { 0.95 } else { 0.45 }))]

@@ -20,7 +20,7 @@ pub fn ring(at: Vec2, radius: F32, color: Rgba) -> Outline {
 
 // These are the very rings on which the forces were measured.
 pub fn of_safety(world: World, hand: Hand) -> List<Outline> {
-  spec safe = world.safe_traps()
+  spec safe = world.safe_traps(hand.jar)
   claim every trap in safe {
     traps.is_rightly_marked(trap, world.rig, world.beads.all, hand.jar)
   }
@@ -31,7 +31,7 @@ pub fn of_safety(world: World, hand: Hand) -> List<Outline> {
       and outline.radius == 1.5
   }
 
-  world.safe_traps().map(trap => ring(trap.at, safety.ring_radius, mint.with_alpha(0.85)))
+  world.safe_traps(hand.jar).map(trap => ring(trap.at, safety.ring_radius, mint.with_alpha(0.85)))
 }
 
 pub fn draw(edit pass: RenderPass, outlines: [Outline], pixel_size: F32) {
