@@ -160,6 +160,20 @@ test "the page opens with a show, which a press stops" {
   expect tab.texts(css(".hint")) == ["Drag a row to carry it. Heavy beads fall out if you hurry."]
 }
 
+test "dragging a row takes over from the show, though Remove was chosen before it" {
+  set_time_limit(8m)
+  tab = open_chamber()
+  tab.click("Remove")
+  tab.click("Show")
+  expect tab.is_visible("Drag a row to take over.")
+  point_at(tab, 46, 0)
+  tab.pointer_down()
+  point_at(tab, 47, 0)
+  tab.pointer_up()
+  wait(1500ms)
+  expect tab.texts(css(".tally")) == ["126 floating + 0 fallen = 126 poured"]
+}
+
 test "an errand shows its hoop, is delivered by dragging, and leads to the next" {
   set_time_limit(8m)
   tab = open_chamber()
