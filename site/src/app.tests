@@ -232,6 +232,15 @@ test "the keys choose tools, but can't pour during an errand" {
   expect tab.attribute("Carry", "aria-pressed") == "true"
 }
 
+test "whatever is pressed, the session keeps its claims" {
+  set_time_limit(4m)
+  tab = open_tab("/")
+  tab.press(each("c", "1", "t", "s", "r", "x"))
+  tab.press("p")
+  tab.run_random_steps(40)
+  expect tab.is_visible("Beads on Silent Sound")
+}
+
 test "the help opens and closes" {
   tab = open_tab("/")
   tab.click("How it works")

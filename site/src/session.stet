@@ -15,6 +15,9 @@ pub var hand = Hand()
 // The show runs until the tinkerer takes over.
 pub var show: Show? = Show(@world)
 
+// It asks her to drag a row, so that has to carry it.
+tested claim if @show is not none { @hand.tool == :carry }
+
 pub var attempt: Attempt? = none
 pub var errands_done = Set<Errand>()
 
