@@ -59,7 +59,11 @@ pub fn leave_errand() { @attempt = none }
 
 pub fn set_showing(is_showing: Bool) {
   @hand.release(edit @world)
-  if is_showing { @attempt = none }
+  if is_showing {
+    @attempt = none
+    @hand.choose(:carry)
+  }
+
   @show = if is_showing { Show(@world) } else { none }
 }
 
