@@ -232,6 +232,13 @@ test "the keys choose tools, but can't pour during an errand" {
   expect tab.attribute("Carry", "aria-pressed") == "true"
 }
 
+test "a tool's key works straight after a layout is chosen" {
+  tab = open_tab("/")
+  choose_layout(tab, "Empty bench")
+  tab.press("r")
+  expect tab.attribute("Reflector", "aria-pressed") == "true"
+}
+
 test "whatever is pressed, the session keeps its claims" {
   set_time_limit(4m)
   tab = open_tab("/")
