@@ -239,6 +239,23 @@ test "a tool's key works straight after a layout is chosen" {
   expect tab.attribute("Reflector", "aria-pressed") == "true"
 }
 
+test "no key reopens a menu once something has been picked from it" {
+  tab = open_tab("/")
+  (menu, item) = each(("Layout", css("[role=option]")), ("Errands", css("[role=menuitem]")))
+  tab.click(menu)
+  expect tab.count(item) == 5
+  tab.press("home")
+  for _ in 0..each(0..5) { tab.press("down") }
+  tab.press("enter")
+  expect tab.count(item) == 0
+  for key in ["up", "down", "left", "right", "n", "1", "2", "3", "c", "t", "s", "r", "x", "w"] {
+    tab.press(key)
+    expect tab.count(item) == 0
+  }
+
+  expect tab.attribute("Remove", "aria-pressed") == "true"
+}
+
 test "whatever is pressed, the session keeps its claims" {
   set_time_limit(4m)
   tab = open_tab("/")
