@@ -6,7 +6,7 @@
 /* This is the color of the room in picture/bands.stet, so the canvas has no visible edge. */
 body, main { margin: 0; background: #0c0e18; }
 
-main { display: flex; flex-direction: column; height: 100dvh; }
+main { display: flex; flex-direction: column; height: 100dvh; outline: none; }
 
 header {
   display: flex;

@@ -50,7 +50,7 @@ task play {
 }
 
 view Page() {
-  <main class="dark" on.keydown={keys.press(event)}>
+  <main id="page" class="dark" tabindex="-1" on.keydown={keys.press(event)}>
     <controls.Header/>
     <div class="stage">
       <canvas

@@ -6,6 +6,19 @@ import ./keys
 import ./layouts { Layout }
 import ./session
 
+// A menu's button gets the focus as it closes, and would take the page's keys for itself.
+fn give_keys_back() { Window.focus("page") }
+
+fn pick_layout(layout: Layout) {
+  session.start_over(layout)
+  give_keys_back()
+}
+
+fn pick_errand(errand: Errand) {
+  session.start_errand(errand)
+  give_keys_back()
+}
+
 pub view Header() {
   <header>
     <h1>"Beads on Silent Sound"</h1>
@@ -25,7 +38,7 @@ pub view Header() {
       <menus.Select aria-label="Layout">
         view label() { {session.layout.label} }
         for layout in Layout.all {
-          <menus.Option selected={layout == session.layout} on.click={session.start_over(layout)}>
+          <menus.Option selected={layout == session.layout} on.click={pick_layout(layout)}>
             {layout.label}
           </menus.Option>
         }
@@ -42,7 +55,7 @@ view ErrandMenu() {
     view label() { <Icon name={icons.goal}/>"Errands" }
     for errand in Errand.all {
       is_done = session.errands_done.has(errand)
-      <menus.MenuItem on.click={session.start_errand(errand)}>
+      <menus.MenuItem on.click={pick_errand(errand)}>
         <Icon name={if is_done { icons.circle_check } else { icons.circle }}/>{errand.title}
         if is_done { <span class="sr-only">", done"</span> }
       </menus.MenuItem>
