@@ -1,4 +1,4 @@
-import test_tabs { css, open_tab, wait }
+import test_tabs { BrowserTab, css, open_tab, wait }
 import ./viewer {
   choose_layout, color_at, draw, is_brass, is_dark, is_rose, is_steel, open_chamber, point_at,
 }
@@ -263,6 +263,33 @@ test "whatever is pressed, the session keeps its claims" {
   tab.press("p")
   tab.run_random_steps(40)
   expect tab.is_visible("Beads on Silent Sound")
+}
+
+fn pour_ten(tab: BrowserTab) {
+  for _ in 0..10 {
+    point_at(tab, -60, -40)
+    tab.pointer_down()
+    tab.pointer_up()
+  }
+}
+
+test "the chamber doesn't jump under the pointer when the count gains a digit" {
+  set_time_limit(4m)
+  tab = open_tab("/")
+  tab.resize(960, 720)
+  choose_layout(tab, "Empty bench")
+  tab.click("Pour foam")
+  before = tab.bounding_box(css("canvas"))
+  pour_ten(tab)
+  expect tab.texts(css(".tally")) == ["10 floating + 0 fallen = 10 poured"]
+  expect tab.bounding_box(css("canvas")) == before
+}
+
+test "every tool is on the screen of a small phone" {
+  tab = open_tab("/")
+  tab.resize(320, 600)
+  box = tab.bounding_box("Remove")
+  expect box.x + box.width <= 320
 }
 
 test "the help opens and closes" {
