@@ -292,6 +292,26 @@ test "every tool is on the screen of a small phone" {
   expect box.x + box.width <= 320
 }
 
+// These widths are closer together than the two digits that the count gains.
+test "at any width the page fits, and the count doesn't move the chamber" {
+  set_time_limit(4m)
+  tab = open_tab("/")
+  choose_layout(tab, "Empty bench")
+  tab.click("Pour foam")
+  widths = List.filled_by(45, k => 320 + 18 * k)
+  before = chambers_at(tab, widths)
+  pour_ten(tab)
+  expect chambers_at(tab, widths) == before
+}
+
+fn chambers_at(tab: BrowserTab, widths: [Int]) -> List<test_tabs.BoundingBox> {
+  widths.map(width => {
+    tab.resize(width, 720)
+    expect not tab.overflows_horizontally(css("html"))
+    tab.bounding_box(css("canvas"))
+  })
+}
+
 test "the help opens and closes" {
   tab = open_tab("/")
   tab.click("How it works")
