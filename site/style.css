@@ -19,7 +19,15 @@ header {
 
 h1 { margin: 0; font: italic 400 1.5rem Georgia, serif; color: #ecd9b4; }
 
-.tally { margin: 0; color: var(--muted-foreground); white-space: nowrap; }
+/* Its width doesn't follow its digits, or the header could wrap and move the chamber. */
+.tally {
+  flex: 1 1 0;
+  min-width: 20em;
+  margin: 0;
+  text-align: center;
+  color: var(--muted-foreground);
+  white-space: nowrap;
+}
 .tally b { font-size: 1.25rem; font-variant-numeric: tabular-nums; color: var(--foreground); }
 
 .stage { position: relative; flex: 1; min-height: 12rem; display: grid; place-items: center; }
@@ -50,4 +58,9 @@ button[aria-pressed="true"] { color: #ffe2ad; background: #43351f; }
 
   /* A hint that wraps mustn't resize the chamber under a finger. */
   .hint { min-height: 3lh; }
+}
+
+@media (width < 360px) {
+  footer { padding-inline: 0; }
+  .tools svg { display: none; }
 }
