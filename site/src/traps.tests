@@ -261,3 +261,17 @@ test "a lone bead at a ring's center stays inside it and floats, on a bench that
   stage.step()
   expect_rings_to_hold(stage, kind)
 }
+
+// Even from off center, this takes more than ten seconds to work a bead out.
+test "a swirl that only just outruns the air's drag has no ring" {
+  set_time_limit(2m)
+  lines = [
+    Flank { distance: 11, half_length: 32, bend: -29, is_aimed: true }.line(Vec2.zero(), 0),
+    Flank { distance: 48, half_length: 14, bend: 2, is_aimed: true }.line(Vec2.zero(), 180),
+    Flank { distance: 9, half_length: 19, bend: 0, is_aimed: false }.line(Vec2.zero(), 0),
+  ]
+  var stage = drawn_bench(lines, [vec2(0, 0), vec2(-28, 0), vec2(0, 1), vec2(2, 2)])
+  stage.pour(:wood, Vec2.zero())
+  stage.step()
+  expect_rings_to_hold(stage, :foam)
+}
