@@ -12,7 +12,7 @@ pub const bead_radius: F32 = 0.9
 
 // In millimeters a second, each second. The chamber runs in slow motion, so that a fall can be
 // watched.
-const gravity: F32 = 320
+pub const gravity: F32 = 320
 
 // A bead quivers in its trap too quickly for one step a frame to follow.
 const substeps = 2

@@ -143,9 +143,11 @@ export fn is_closed(rig: Rig, reading: Reading, material: Material) -> Bool {
 // a bead the speed to get out, and so may a shove from a wall. Few traps have one, and most of
 // those are harmless, so a bead is set down to see.
 export fn keeps_bead(rig: Rig, center: Vec2, material: Material) -> Bool {
-  if is_clear_of_walls(center) and Spring(rig, center).holds_still(material) { return true }
+  spring = Spring(rig, center)
+  if spring.whirls_outward(material) { return false }
+  if is_clear_of_walls(center) and spring.holds_still(material) { return true }
 
-  // From perfect balance, a slow swirl could take longer than the trial to show.
+  // From the very center, a bead could take longer than the trial to get going.
   aside = vec2(if center.x > 0 { -0.5 } else { 0.5 }, 0)
   [center, center + aside].all(start => stays_in_ring(rig, center, material, start))
 }
@@ -176,19 +178,33 @@ fn Spring.new(rig: Rig, at: Vec2) -> Spring {
 }
 
 fn Spring.way_to_balance(self, material: Material) -> Vec2? {
-  determinant = @by_x.cross(@by_y)
+  determinant = @determinant()
   if determinant.abs() < 0.001 { return none }
 
   excess = @force + vec2(0, F32(material.mass))
   vec2(@by_y.cross(excess), excess.cross(@by_x)) / determinant
 }
 
-// Whether a bead is in balance here, and would settle back if it strayed. The determinant is
-// negative on a ridge, and is more than the mean stiffness squared only in a swirl.
+// This is negative on a ridge.
+fn Spring.determinant(self) -> F32 { @by_x.cross(@by_y) }
+
+fn Spring.stiffness(self) -> F32 { -(@by_x.x + @by_y.y) / 2 }
+
+// In a swirl, this is the square of how much the push around the center grows in a millimeter.
+// Elsewhere it's 0.
+fn Spring.swirl(self) -> F32 { max(@determinant() - @stiffness() * @stiffness(), 0) }
+
+// Whether a bead is in balance here, and would settle back if it strayed.
 fn Spring.holds_still(self, material: Material) -> Bool {
   correction = @way_to_balance(material) else return false
-  (determinant, stiffness) = (@by_x.cross(@by_y), -(@by_x.x + @by_y.y) / 2)
-  correction.length() < 0.02 and stiffness > 0 and 0 < determinant <= stiffness * stiffness
+  correction.length() < 0.02 and @stiffness() > 0 and @determinant() > 0 and @swirl() == 0
+}
+
+// Whether a swirl speeds a circling bead up more than the air slows it. That can be too gradual for
+// any trial to see.
+fn Spring.whirls_outward(self, material: Material) -> Bool {
+  damping = material.drag * material.drag * F32(material.mass) / motion.gravity
+  @swirl() > damping * max(@stiffness(), 0)
 }
 
 // The harm that a ring is there to prevent, in terms of the sound itself: a bead that sinks through
