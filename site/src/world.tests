@@ -262,6 +262,15 @@ test "in silence, no bead at rest is floating in a heap of any size, even as it 
   stage.expect_resting_beads_fallen(3)
 }
 
+// The chain's only fallen neighbor is a little above it, and so doesn't lift it.
+test "a bead that stalls in a chain at the side of a heap has fallen" {
+  set_time_limit(2m)
+  hopper = Hopper { mouth: (-98, 12), gap: -98, spreads: (0, 7) }
+  var stage = hopper.set_up()
+  hopper.fill(edit stage, 388, (:foam, :glass))
+  stage.expect_resting_beads_fallen(3)
+}
+
 // The strongest force anywhere in the chamber, looking at every half a millimeter.
 fn World.strongest_force(self) -> F32 {
   var strongest: F32 = 0
