@@ -77,9 +77,7 @@ fn find_stalled(fallen: [Bool], beads: [Bead], contacts: [List<Contact>], rig: R
   var is_seen: List<Bool> = copy fallen
   var reached = List<Int>(), stalled = List<Int>()
   for index, own in contacts {
-    if not fallen[index] and own.any(contact => contact.is_firm(fallen) and contact.lifts()) {
-      reached.push(index)
-    }
+    if not fallen[index] and own.any(contact => contact.is_footing(fallen)) { reached.push(index) }
   }
 
   while reached.pop() is some(index) {
@@ -135,9 +133,13 @@ fn is_borne_by_sound(bead: Bead, contacts: [Contact], rig: Rig) -> Bool {
 }
 
 fn Contact.is_firm(self, fallen: [Bool]) -> Bool { @neighbor.map(index => fallen[index]) else true }
-fn Contact.lifts(self) -> Bool { @normal.y < 0 }
 fn Contact.is_underneath(self) -> Bool { -@normal.y >= least_levelness }
 fn Contact.is_overhead(self) -> Bool { @normal.y >= least_levelness }
+
+// A fallen bead on any side, or the upper face of a plate.
+fn Contact.is_footing(self, fallen: [Bool]) -> Bool {
+  @neighbor.map(index => fallen[index]) else (@normal.y < 0)
+}
 
 // Whether the things on a bead's two sides close in below it.
 fn is_wedge(left: Contact, right: Contact) -> Bool {
