@@ -238,3 +238,43 @@ test "a ladder far from a press is given up only if there's no other way to make
   kept = far.count(other => bench.world.foci.any(focus => focus.at == other))
   expect kept == min(far.size, 4) and bench.world.foci.size == kept + 1
 }
+
+// Two banks with two more ladders, each of which holds six foam beads.
+fn full_bench() -> Bench {
+  var bench = Bench { world: World.stocked(:banks) }
+  for at in [vec2(-23, -20), vec2(23, 20)] { bench.tap(:trap, at) }
+  for at in [vec2(-23, -20), vec2(23, 20)] { bench.drag(:pour, at, at, 15) }
+  bench.wait(120)
+  expect bench.world.beads.poured == 138
+  bench
+}
+
+fn Bench.middles(self) -> List<(F32, F32)> {
+  @world.foci.map(focus => (focus.at.x, focus.at.y)).sorted()
+}
+
+test "a press of Trap that asks for a sixth ladder changes nothing, nor does dragging on from it" {
+  set_time_limit(2m)
+  var pressed = full_bench()
+  var untouched = copy pressed
+  pressed.drag(:trap, vec2(70, -30), vec2(60, 0), 30)
+  untouched.wait(30)
+  expect pressed.middles() == [(-46, 0), (-23, -20), (0, 0), (23, 20), (46, 0)]
+  expect pressed.world.rig == untouched.world.rig
+
+  pressed.wait(300)
+  untouched.wait(300)
+  expect pressed.world.beads == untouched.world.beads
+}
+
+test "a stray bead can't be picked up while there are five ladders" {
+  set_time_limit(2m)
+  var bench = full_bench()
+  bench.drag(:pour, vec2(-70, -10), vec2(-70, -10), 30)
+  bench.wait(180)
+  stray = bench.world.beads.all.first_where(bead => not bead.is_fallen and bead.at.x < -58)
+    else panic("no bead floats outside the ladders")
+  expect targets.find(bench.world, stray.at) is some(:stray(_))
+  bench.drag(:carry, stray.at, vec2(-70, 20), 30)
+  expect bench.middles() == [(-46, 0), (-23, -20), (0, 0), (23, 20), (46, 0)]
+}
