@@ -41,6 +41,12 @@ pub fn Hand.choose_jar(edit self, kind: Material) {
 pub fn Hand.press(edit self, edit world: World, at: Vec2) {
   claim if @tool != :pour { world.beads.are_same_as(old world.beads) }
 
+  // Only Remove can cost a ladder, unless the press puts another on it.
+  claim @tool == :remove
+    or identical(world.foci, old world.foci)
+    or (@grip is :holding(:row(held, _), _)
+      and world.keeps_ladders_clear_of(world.foci[held].at, old world.foci))
+
   @at = at
   @grip = match @tool {
     :carry => take_hold(edit world, at)
@@ -92,7 +98,7 @@ fn drag(edit world: World, target: Target, to: Vec2) {
 
 fn remove(edit world: World, target: Target) {
   match target {
-    :row(focus, _) => _ = world.foci.remove(focus)
+    :row(focus, _) => world.remove_focus(focus)
     :dial(index) | :horn(index) => _ = world.rig.speakers.remove(index)
     :plate(index) | :plate_end(index) => _ = world.rig.reflectors.remove(index)
     :stray(_) => {}
@@ -101,6 +107,7 @@ fn remove(edit world: World, target: Target) {
 
 pub fn Hand.move(edit self, edit world: World, at: Vec2) {
   claim world.beads.are_same_as(old world.beads)
+  claim world.foci.size == old world.foci.size
 
   @at = at
   match @grip {
@@ -116,6 +123,12 @@ pub fn Hand.move(edit self, edit world: World, at: Vec2) {
 
 pub fn Hand.release(edit self, edit world: World) {
   claim world.beads.are_same_as(old world.beads)
+  claim if old @grip is :holding(:row(held, _), _) {
+    spec set_down = (old world.foci)[held]
+    world.keeps_ladders_clear_of(set_down.goal else set_down.at, old world.foci)
+  } else {
+    identical(world, old world)
+  }
 
   if @grip is :holding(:row(focus, _), _) { world.merge_into(focus) }
   @grip = :open
@@ -125,6 +138,7 @@ pub fn Hand.leave(edit self) { @at = none }
 
 pub fn Hand.step(edit self, edit world: World) {
   claim if @tool != :pour { world.beads.are_same_as(old world.beads) }
+  claim identical(world.foci, old world.foci)
 
   if @grip is :pouring(steps) and @at is some(at) {
     if steps == 0 { world.pour(@jar, at) }

@@ -30,7 +30,7 @@ fn Bench.count_near(self, kind: Material, at: Vec2) -> Int {
 // One foam bead and one glass bead, side by side in the left trap.
 fn mixed_row() -> Bench {
   var bench = Bench { world: World(:banks) }
-  _ = bench.world.foci.remove(1)
+  bench.world.remove_focus(1)
   bench.world.pour(:glass, vec2(-47.5, 0))
   bench.world.pour(:foam, vec2(-44.5, 0))
   bench.wait(60)
@@ -228,7 +228,7 @@ test "asking for a sixth ladder where one already stands costs no other" {
   expect bench.world.foci.map(focus => focus.at.x).sorted() == [-70, -46, 2, 46, 70]
 }
 
-test "a ladder far from a press is given up only if there's no other way to make room" (
+test "wherever a sixth ladder is asked for, every ladder more than 12 mm from it stays" (
   place: (Shift, Shift),
 ) {
   var bench = five_ladders()
@@ -236,7 +236,7 @@ test "a ladder far from a press is given up only if there's no other way to make
   far = bench.world.foci.map(focus => focus.at).filter(other => (other - at).length() > 12)
   bench.tap(:trap, at)
   kept = far.count(other => bench.world.foci.any(focus => focus.at == other))
-  expect kept == min(far.size, 4) and bench.world.foci.size == kept + 1
+  expect kept == far.size and bench.world.foci.size == min(kept + 1, 5)
 }
 
 // Two banks with two more ladders, each of which holds six foam beads.

@@ -91,7 +91,7 @@ pub fn nudge_ladder(by: Vec2) {
 pub fn choose_next_ladder() {
   choose_tool(:carry)
   @is_keyed = true
-  if @world.foci.pop() is some(focus) { @world.foci.insert(0, focus) }
+  @world.rotate_foci()
 }
 
 pub fn press(event: PointerEvent) {

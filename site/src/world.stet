@@ -27,7 +27,7 @@ const glide: F32 = 0.11
 // the rig and the foci as they were when the timings were last worked out.
 pub type World {
   pub rig: Rig,
-  pub foci: List<Focus>,
+  pub readonly foci: List<Focus>,
   pub readonly beads: Beads = Beads(),
   pub readonly phase: F32 = 0,
   timed: (Rig, List<Focus>) = (Rig {}, []),
@@ -35,9 +35,14 @@ pub type World {
 }
   // Only pouring changes which beads there are. A step just moves them.
   claim every method except [pour, stock, stock_ladder] { @beads.are_same_as(old @beads) }
+  // There are never more than five ladders, and only these three methods can cost one.
+  claim @foci.size <= 5
+  claim every method except [add_focus, merge_into, remove_focus] { @foci.size == old @foci.size }
 
 // A world with no beads in it.
 pub fn World.of(take rig: Rig, take foci: List<Focus>) -> World {
+  require foci.size <= most_foci
+
   var world = World { rig, foci }
   world.retime()
   world
@@ -91,6 +96,8 @@ pub fn World.steer(edit self, focus: Int, goal: Vec2) {
 // Returns the new focus's index. If there's no room for it, it replaces one that it would join
 // anyway, or else the one that has the fewest beads around it.
 pub fn World.add_focus(edit self, place: Vec2) -> Int {
+  claim @keeps_ladders_clear_of(chamber.nearest_in_air(place), old @foci)
+
   at = chamber.nearest_in_air(place)
   if @foci.size >= most_foci {
     floating = @beads.all.filter(bead => not bead.is_fallen)
@@ -105,13 +112,35 @@ pub fn World.add_focus(edit self, place: Vec2) -> Int {
   @foci.size - 1
 }
 
+// Whether each of the ladders from `before` is still here, unless it was within 12 mm of a place.
+pub spec fn World.keeps_ladders_clear_of(self, place: Vec2, before: [Focus]) -> Bool {
+  every ladder in before {
+    (ladder.at - place).length() <= 12 or any kept in @foci { identical(kept, ladder) }
+  }
+}
+
 fn would_fight(one: Vec2, other: Vec2) -> Bool { (one - other).length() <= sound.wavelength }
 
 // The focus that was set down takes the place of any that it would only fight.
 pub fn World.merge_into(edit self, index: Int) {
+  spec set_down = (old @foci)[index]
+  claim @keeps_ladders_clear_of(set_down.goal else set_down.at, old @foci)
+  claim identical(@foci.last(), some(set_down))
+
   kept = @foci.remove(index)
   @foci.retain(other => not would_fight(other.at, kept.goal else kept.at))
   @foci.push(kept)
+}
+
+pub fn World.remove_focus(edit self, index: Int) {
+  claim identical(@foci, (old @foci)[..index] + (old @foci)[index + 1..])
+
+  _ = @foci.remove(index)
+}
+
+// The last focus becomes the first.
+pub fn World.rotate_foci(edit self) {
+  if @foci.pop() is some(focus) { @foci.insert(0, focus) }
 }
 
 pub fn World.step(edit self) {
