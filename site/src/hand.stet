@@ -54,7 +54,7 @@ pub fn Hand.press(edit self, edit world: World, at: Vec2) {
       world.pour(@jar, at)
       :pouring(1)
     }
-    :trap => :holding(:row(world.add_focus(at), Vec2.zero()), Vec2.zero())
+    :trap => hold_new_ladder(edit world, at, Vec2.zero())
     :speakers => if arranging.add_speaker(edit world.rig, at) { :laying } else { :open }
     :reflector => lay_reflector(edit world, at)
     :remove => {
@@ -68,7 +68,7 @@ fn take_hold(edit world: World, at: Vec2) -> Grip {
   target = targets.find(world, at) else return :open
   match target {
     :row(focus, _) => :holding(target, world.foci[focus].at - at)
-    :stray(place) => :holding(:row(world.add_focus(place), Vec2.zero()), place - at)
+    :stray(place) => hold_new_ladder(edit world, place, place - at)
     :dial(index) => :holding(target, world.rig.speakers[index].at - at)
     :horn(_) => :holding(target, Vec2.zero())
     :plate(index) => :holding(target, world.rig.reflectors[index].center() - at)
@@ -78,6 +78,11 @@ fn take_hold(edit world: World, at: Vec2) -> Grip {
       :holding(target, reflector.to - at)
     }
   }
+}
+
+fn hold_new_ladder(edit world: World, place: Vec2, lead: Vec2) -> Grip {
+  focus = world.add_focus(place) else return :open
+  :holding(:row(focus, Vec2.zero()), lead)
 }
 
 fn lay_reflector(edit world: World, at: Vec2) -> Grip {

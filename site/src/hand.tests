@@ -278,3 +278,28 @@ test "a stray bead can't be picked up while there are five ladders" {
   bench.drag(:carry, stray.at, vec2(-70, 20), 30)
   expect bench.middles() == [(-46, 0), (-23, -20), (0, 0), (23, 20), (46, 0)]
 }
+
+test "a sixth ladder takes the place of one that's up to 12 mm away, and no farther" {
+  (y, middle) = each((11.0, 11.0), (12.0, 12.0), (12.01, 0.0), (13.0, 0.0))
+  var bench = full_bench()
+  bench.tap(:trap, vec2(-46, F32(y)))
+  expect bench.middles() == [(-46, F32(middle)), (-23, -20), (0, 0), (23, 20), (46, 0)]
+}
+
+// The press is 13 mm from the ladder, but it asks for one at the bead.
+test "a stray bead that's within 12 mm of a ladder is picked up in that ladder's place" {
+  var bench = Bench { world: World(:banks) }
+  for x in [F32(-70), 70] { bench.tap(:trap, vec2(x, 0)) }
+  bench.tap(:pour, vec2(11, 0))
+  stray = bench.world.beads.all[0].at
+  bench.tap(:carry, vec2(13, 0))
+  expect bench.middles() == [(-70, 0), (-46, 0), (stray.x, stray.y), (46, 0), (70, 0)]
+}
+
+test "with five ladders, a row is still carried, and joins the ladder that it's set down on" {
+  var bench = full_bench()
+  bench.drag(:carry, vec2(-23, -20), vec2(0, 0), 30)
+  bench.wait(90)
+  expect bench.middles().map(((x, y)) => (x.round(), y.round()))
+    == [(-46, 0), (0, 0), (23, 20), (46, 0)]
+}

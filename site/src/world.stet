@@ -93,13 +93,23 @@ pub fn World.steer(edit self, focus: Int, goal: Vec2) {
   @foci[focus].goal = chamber.nearest_in_air(goal)
 }
 
-// Returns the new focus's index. If there's no room for it, it replaces one that it would join
-// anyway, or else the one that has the fewest beads around it.
-pub fn World.add_focus(edit self, place: Vec2) -> Int {
-  claim @keeps_ladders_clear_of(chamber.nearest_in_air(place), old @foci)
+// Returns the new focus's index. If there's no room for it, it replaces the emptiest of those that
+// it would join anyway, and if there are none, it's refused.
+pub fn World.add_focus(edit self, place: Vec2) -> Int? {
+  spec wanted = chamber.nearest_in_air(place)
+  spec is_on_another = any other in old @foci { (other.at - wanted).length() <= 12 }
+  claim (result is none) == (old @foci.size == 5 and not is_on_another)
+  claim if result is some(index) {
+    identical(@foci[index].at, wanted) and @foci.size == min(old @foci.size + 1, 5)
+  } else {
+    identical(self, old self)
+  }
+
+  claim @keeps_ladders_clear_of(wanted, old @foci)
 
   at = chamber.nearest_in_air(place)
   if @foci.size >= most_foci {
+    if not @foci.any(focus => would_fight(focus.at, at)) { return none }
     floating = @beads.all.filter(bead => not bead.is_fallen)
     @foci.sort_by(focus => {
       (would_fight(focus.at, at), -floating.count(bead => (bead.at - focus.at).length() < 20))
