@@ -37,9 +37,11 @@ canvas { position: absolute; inset: 0; width: 100%; height: 100%; touch-action: 
 footer { display: grid; gap: 0.4rem; padding: 0 1rem 0.6rem; }
 .tools { display: flex; flex-wrap: wrap; justify-content: center; gap: 0.4rem 0.75rem; }
 button[aria-pressed="true"] { color: #ffe2ad; background: #43351f; }
-.hint { margin: 0; text-align: center; }
-.hint button { margin-inline-start: 0.75rem; }
-.hint b { font-weight: 500; color: #ecd9b4; }
+.line { display: grid; }
+.line p { grid-area: 1 / 1; margin: 0; text-align: center; }
+.line button { margin-inline-start: 0.75rem; }
+.line b { font-weight: 500; color: #ecd9b4; }
+.line .room { visibility: hidden; }
 
 .bead { width: 0.8rem; height: 0.8rem; border-radius: 50%; box-shadow: inset -2px -2px 3px #0006; }
 .bead-foam { background: #f9f7f1; }
@@ -57,7 +59,7 @@ button[aria-pressed="true"] { color: #ffe2ad; background: #43351f; }
   header .ghost:not(.icon) svg { display: none; }
 
   /* A hint that wraps mustn't resize the chamber under a finger. */
-  .hint { min-height: 3lh; }
+  .line { min-height: 3lh; }
 }
 
 @media (width < 360px) {

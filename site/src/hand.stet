@@ -10,8 +10,15 @@ const steps_between_beads = 3
 
 pub type Tool = carry | pour | trap | speakers | reflector | remove
 
-// `lead` goes from the pointer to what it holds, so that nothing jumps when it's picked up.
-type Grip = open | holding(target: Target, lead: Vec2) | pouring(steps: Int) | laying | removing
+// `lead` goes from the pointer to what it holds, so that nothing jumps when it's picked up. A hand
+// that was `refused` a ladder holds nothing, and stays so after it lets go.
+type Grip =
+  | open
+  | holding(target: Target, lead: Vec2)
+  | pouring(steps: Int)
+  | laying
+  | removing
+  | refused
 
 // `jar` is the kind of bead that was last chosen for pouring. `at` is none while the pointer is
 // away.
@@ -23,16 +30,19 @@ pub type Hand {
 }
   claim if @grip is :pouring(_) { @tool == :pour }
   claim every method except [choose_jar] { @jar == old @jar }
+  claim every method except [choose, choose_jar, press] { @is_refused() == old @is_refused() }
 
 pub fn Hand.new() -> Hand { Hand {} }
 
 pub fn Hand.choose(edit self, tool: Tool) {
+  claim not @is_refused()
+
   @tool = tool
   @grip = :open
 }
 
 pub fn Hand.choose_jar(edit self, kind: Material) {
-  claim @jar == kind
+  claim @jar == kind and not @is_refused()
 
   @jar = kind
   @choose(:pour)
@@ -46,6 +56,10 @@ pub fn Hand.press(edit self, edit world: World, at: Vec2) {
     or identical(world.foci, old world.foci)
     or (@grip is :holding(:row(held, _), _)
       and world.keeps_ladders_clear_of(world.foci[held].at, old world.foci))
+
+  spec asked = place_asked_for(old world, old @tool, at)
+  claim @is_refused() == (asked is some(place) and (old world).has_no_room_at(place))
+  claim if @is_refused() { identical(world, old world) }
 
   @at = at
   @grip = match @tool {
@@ -62,6 +76,12 @@ pub fn Hand.press(edit self, edit world: World, at: Vec2) {
       :removing
     }
   }
+}
+
+// Where a press asks for a new ladder, if it does.
+spec fn place_asked_for(world: World, tool: Tool, at: Vec2) -> Vec2? {
+  if tool == :trap { return at }
+  if tool == :carry and targets.find(world, at) is some(:stray(bead)) { bead } else { none }
 }
 
 fn take_hold(edit world: World, at: Vec2) -> Grip {
@@ -81,7 +101,7 @@ fn take_hold(edit world: World, at: Vec2) -> Grip {
 }
 
 fn hold_new_ladder(edit world: World, place: Vec2, lead: Vec2) -> Grip {
-  focus = world.add_focus(place) else return :open
+  focus = world.add_focus(place) else return :refused
   :holding(:row(focus, Vec2.zero()), lead)
 }
 
@@ -113,6 +133,7 @@ fn remove(edit world: World, target: Target) {
 pub fn Hand.move(edit self, edit world: World, at: Vec2) {
   claim world.beads.are_same_as(old world.beads)
   claim world.foci.size == old world.foci.size
+  claim if @is_refused() { identical(world, old world) }
 
   @at = at
   match @grip {
@@ -122,7 +143,7 @@ pub fn Hand.move(edit self, edit world: World, at: Vec2) {
     :removing => if targets.speaker_near(world.rig, at) is some(target) {
       remove(edit world, target)
     }
-    :open | :pouring(_) => {}
+    :open | :pouring(_) | :refused => {}
   }
 }
 
@@ -136,7 +157,7 @@ pub fn Hand.release(edit self, edit world: World) {
   }
 
   if @grip is :holding(:row(focus, _), _) { world.merge_into(focus) }
-  @grip = :open
+  if not @is_refused() { @grip = :open }
 }
 
 pub fn Hand.leave(edit self) { @at = none }
@@ -144,6 +165,7 @@ pub fn Hand.leave(edit self) { @at = none }
 pub fn Hand.step(edit self, edit world: World) {
   claim if @tool != :pour { world.beads.are_same_as(old world.beads) }
   claim identical(world.foci, old world.foci)
+  claim if @is_refused() { identical(world, old world) }
 
   if @grip is :pouring(steps) and @at is some(at) {
     if steps == 0 { world.pour(@jar, at) }
@@ -152,6 +174,9 @@ pub fn Hand.step(edit self, edit world: World) {
 }
 
 pub fn Hand.is_holding(self) -> Bool { @grip is :holding(_, _) }
+
+// Whether the last press asked for a ladder that there was no room for.
+pub fn Hand.is_refused(self) -> Bool { @grip is :refused }
 
 // What the hand holds, or else what a press would take.
 pub fn Hand.target(self, world: World) -> Target? {

@@ -260,7 +260,7 @@ test "a press of Trap that asks for a sixth ladder changes nothing, nor does dra
   pressed.drag(:trap, vec2(70, -30), vec2(60, 0), 30)
   untouched.wait(30)
   expect pressed.middles() == [(-46, 0), (-23, -20), (0, 0), (23, 20), (46, 0)]
-  expect pressed.world.rig == untouched.world.rig
+  expect pressed.world.rig == untouched.world.rig and pressed.hand.is_refused()
 
   pressed.wait(300)
   untouched.wait(300)
@@ -276,6 +276,7 @@ test "a stray bead can't be picked up while there are five ladders" {
     else panic("no bead floats outside the ladders")
   expect targets.find(bench.world, stray.at) is some(:stray(_))
   bench.drag(:carry, stray.at, vec2(-70, 20), 30)
+  expect bench.hand.is_refused()
   expect bench.middles() == [(-46, 0), (-23, -20), (0, 0), (23, 20), (46, 0)]
 }
 
@@ -283,6 +284,7 @@ test "a sixth ladder takes the place of one that's up to 12 mm away, and no fart
   (y, middle) = each((11.0, 11.0), (12.0, 12.0), (12.01, 0.0), (13.0, 0.0))
   var bench = full_bench()
   bench.tap(:trap, vec2(-46, F32(y)))
+  expect bench.hand.is_refused() == (y > 12)
   expect bench.middles() == [(-46, F32(middle)), (-23, -20), (0, 0), (23, 20), (46, 0)]
 }
 
@@ -300,6 +302,7 @@ test "with five ladders, a row is still carried, and joins the ladder that it's 
   var bench = full_bench()
   bench.drag(:carry, vec2(-23, -20), vec2(0, 0), 30)
   bench.wait(90)
+  expect not bench.hand.is_refused()
   expect bench.middles().map(((x, y)) => (x.round(), y.round()))
     == [(-46, 0), (0, 0), (23, 20), (46, 0)]
 }

@@ -15,8 +15,8 @@ pub var hand = Hand()
 // The show runs until the tinkerer takes over.
 pub var show: Show? = Show(@world)
 
-// It asks her to drag a row, so that has to carry it.
-tested claim if @show is not none { @hand.tool == :carry }
+// It asks her to drag a row, so that has to carry it, and no refusal may hide those words.
+tested claim if @show is not none { @hand.tool == :carry and not @hand.is_refused() }
 
 pub var attempt: Attempt? = none
 pub var errands_done = Set<Errand>()

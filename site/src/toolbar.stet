@@ -32,16 +32,35 @@ pub view Toolbar() {
         <ToolButton tool={:remove} icon={icons.eraser} label="Remove"/>
       </div>
     </div>
-    <p class="hint muted">
-      if session.show is some(running) {
-        "{running.act().caption} "<b>"Drag a row to take over."</b>
-      } else if session.attempt is some(attempt) {
-        <Progress attempt={attempt}/>
-      } else {
-        {hint(session.hand.tool)}
-      }
-    </p>
+    <Line/>
   </footer>
+}
+
+// The status is always there, so that a screen reader hears it fill. While it's filled, an unseen
+// copy of the usual line keeps that line's room, so the chamber stays as it was.
+view Line() {
+  is_refused = session.hand.is_refused()
+
+  <div class="line">
+    <p class="hint muted">
+      <b role="status">
+        if is_refused { "All five ladders are in use. Remove one first." }
+      </b>
+      if not is_refused { <Guidance/> }
+      <ErrandButtons/>
+    </p>
+    if is_refused { <p class="room"><Guidance/><ErrandButtons/></p> }
+  </div>
+}
+
+view Guidance() {
+  if session.show is some(running) {
+    "{running.act().caption} "<b>"Drag a row to take over."</b>
+  } else if session.attempt is some(attempt) {
+    <Progress attempt={attempt}/>
+  } else {
+    {hint(session.hand.tool)}
+  }
 }
 
 view Progress(attempt: Attempt) {
@@ -49,16 +68,20 @@ view Progress(attempt: Attempt) {
 
   if attempt.is_done() {
     <b role="status">"Delivered!"</b>
-    if errand.next() is some(next) {
-      <button class="link" on.click={session.start_errand(next)}>"Next errand"</button>
-    }
+  } else if attempt.is_lost(session.world) {
+    <b role="status">"Too much of the {errand.cargo.name} has fallen."</b>
   } else {
-    if attempt.is_lost(session.world) {
-      <b role="status">"Too much of the {errand.cargo.name} has fallen."</b>
-    } else {
-      "{errands.advice(errand)} "<b>"{attempt.in_hoop} of {errand.wanted} in the hoop."</b>
-    }
-    <button class="link" on.click={session.start_errand(errand)}>"Try again"</button>
+    "{errands.advice(errand)} "<b>"{attempt.in_hoop} of {errand.wanted} in the hoop."</b>
+  }
+}
+
+view ErrandButtons() {
+  attempt = session.attempt else return
+
+  if not attempt.is_done() {
+    <button class="link" on.click={session.start_errand(attempt.errand)}>"Try again"</button>
+  } else if attempt.errand.next() is some(next) {
+    <button class="link" on.click={session.start_errand(next)}>"Next errand"</button>
   }
   <button class="link" on.click={session.leave_errand()}>"Free play"</button>
 }

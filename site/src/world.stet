@@ -97,8 +97,7 @@ pub fn World.steer(edit self, focus: Int, goal: Vec2) {
 // it would join anyway, and if there are none, it's refused.
 pub fn World.add_focus(edit self, place: Vec2) -> Int? {
   spec wanted = chamber.nearest_in_air(place)
-  spec is_on_another = any other in old @foci { (other.at - wanted).length() <= 12 }
-  claim (result is none) == (old @foci.size == 5 and not is_on_another)
+  claim (result is none) == (old self).has_no_room_at(place)
   claim if result is some(index) {
     identical(@foci[index].at, wanted) and @foci.size == min(old @foci.size + 1, 5)
   } else {
@@ -120,6 +119,12 @@ pub fn World.add_focus(edit self, place: Vec2) -> Int? {
 
   @foci.push(Focus { at })
   @foci.size - 1
+}
+
+// Whether there are five ladders, and one that's asked for here would be on none of them.
+pub spec fn World.has_no_room_at(self, place: Vec2) -> Bool {
+  wanted = chamber.nearest_in_air(place)
+  @foci.size == 5 and not (any other in @foci { (other.at - wanted).length() <= 12 })
 }
 
 // Whether each of the ladders from `before` is still here, unless it was within 12 mm of a place.
