@@ -21,14 +21,18 @@ type Grip =
   | refused
 
 // `jar` is the kind of bead that was last chosen for pouring. `at` is none while the pointer is
-// away.
+// away. `has_acted` is whether the latest press, with its drag, has found anything to do.
 pub type Hand {
   pub readonly tool: Tool = :carry,
   pub readonly jar: Material = :foam,
   pub readonly at: Vec2? = none,
+  pub readonly has_acted: Bool = false,
   grip: Grip = :open,
 }
   claim if @grip is :pouring(_) { @tool == :pour }
+  claim if @grip is :holding(_, _) | :laying { @has_acted }
+  claim if @grip is :refused { not @has_acted }
+  claim every method except [press] { @has_acted or not old @has_acted }
   claim every method except [choose_jar] { @jar == old @jar }
   claim every method except [choose, choose_jar, press] { @is_refused() == old @is_refused() }
 
@@ -60,22 +64,26 @@ pub fn Hand.press(edit self, edit world: World, at: Vec2) {
   spec asked = place_asked_for(old world, old @tool, at)
   claim @is_refused() == (asked is some(place) and (old world).has_no_room_at(place))
   claim if @is_refused() { identical(world, old world) }
+  claim @has_acted or world.looks_same_as(old world)
 
   @at = at
+  @has_acted = false
   @grip = match @tool {
     :carry => take_hold(edit world, at)
     :pour => {
-      world.pour(@jar, at)
+      @has_acted = pour(edit world, @jar, at)
       :pouring(1)
     }
     :trap => hold_new_ladder(edit world, at, Vec2.zero())
     :speakers => if arranging.add_speaker(edit world.rig, at) { :laying } else { :open }
     :reflector => lay_reflector(edit world, at)
     :remove => {
-      if targets.find(world, at) is some(target) { remove(edit world, target) }
+      if targets.find(world, at) is some(target) { @has_acted = remove(edit world, target) }
       :removing
     }
   }
+
+  if @grip is :holding(_, _) | :laying { @has_acted = true }
 }
 
 // Where a press asks for a new ladder, if it does.
@@ -121,19 +129,30 @@ fn drag(edit world: World, target: Target, to: Vec2) {
   }
 }
 
-fn remove(edit world: World, target: Target) {
+// Returns false if the chamber is too full of floating beads.
+fn pour(edit world: World, kind: Material, at: Vec2) -> Bool {
+  before = world.beads.poured
+  world.pour(kind, at)
+  world.beads.poured > before
+}
+
+// Returns false for a stray bead, which can't be removed.
+fn remove(edit world: World, target: Target) -> Bool {
   match target {
     :row(focus, _) => world.remove_focus(focus)
     :dial(index) | :horn(index) => _ = world.rig.speakers.remove(index)
     :plate(index) | :plate_end(index) => _ = world.rig.reflectors.remove(index)
-    :stray(_) => {}
+    :stray(_) => return false
   }
+
+  true
 }
 
 pub fn Hand.move(edit self, edit world: World, at: Vec2) {
   claim world.beads.are_same_as(old world.beads)
   claim world.foci.size == old world.foci.size
   claim if @is_refused() { identical(world, old world) }
+  claim @has_acted or identical(world, old world)
 
   @at = at
   match @grip {
@@ -141,7 +160,7 @@ pub fn Hand.move(edit self, edit world: World, at: Vec2) {
     :laying => arranging.extend_line(edit world.rig, at)
     // A sweep takes only speakers, so that it can't drop a whole ladder by accident.
     :removing => if targets.speaker_near(world.rig, at) is some(target) {
-      remove(edit world, target)
+      if remove(edit world, target) { @has_acted = true }
     }
     :open | :pouring(_) | :refused => {}
   }
@@ -156,6 +175,8 @@ pub fn Hand.release(edit self, edit world: World) {
     identical(world, old world)
   }
 
+  claim @has_acted or identical(world, old world)
+
   if @grip is :holding(:row(focus, _), _) { world.merge_into(focus) }
   if not @is_refused() { @grip = :open }
 }
@@ -166,9 +187,10 @@ pub fn Hand.step(edit self, edit world: World) {
   claim if @tool != :pour { world.beads.are_same_as(old world.beads) }
   claim identical(world.foci, old world.foci)
   claim if @is_refused() { identical(world, old world) }
+  claim @has_acted or world.looks_same_as(old world)
 
   if @grip is :pouring(steps) and @at is some(at) {
-    if steps == 0 { world.pour(@jar, at) }
+    if steps == 0 and pour(edit world, @jar, at) { @has_acted = true }
     @grip = :pouring((steps + 1) % steps_between_beads)
   }
 }

@@ -306,3 +306,51 @@ test "with five ladders, a row is still carried, and joins the ladder that it's 
   expect bench.middles().map(((x, y)) => (x.round(), y.round()))
     == [(-46, 0), (0, 0), (23, 20), (46, 0)]
 }
+
+test "a press has acted if it takes hold, adds, removes or pours, and not if it finds nothing" {
+  (tool, at, acts) = each(
+    (Tool.carry, vec2(-46, 0), true),
+    (Tool.carry, vec2(2.9, -44), true),
+    (Tool.carry, vec2(-75, 25), false),
+    (Tool.pour, vec2(-75, 25), true),
+    (Tool.trap, vec2(-75, 25), true),
+    (Tool.speakers, vec2(-75, 25), true),
+    (Tool.speakers, vec2(2.9, -44), false),
+    (Tool.reflector, vec2(-75, 25), true),
+    (Tool.remove, vec2(-46, 0), true),
+    (Tool.remove, vec2(-75, 25), false),
+  )
+  var bench = Bench { world: World(:banks) }
+  bench.tap(:pour, vec2(23, 10))
+  bench.tap(tool, at)
+  expect bench.hand.has_acted == acts
+}
+
+test "a sweep of Remove that starts on a stray bead has acted once it reaches a speaker" {
+  var bench = Bench { world: World(:banks) }
+  bench.tap(:pour, vec2(23, 10))
+  bench.tap(:remove, vec2(23, 10))
+  expect not bench.hand.has_acted
+  bench.drag(:remove, vec2(23, 10), vec2(26, 44), 1)
+  expect bench.hand.has_acted
+}
+
+test "a fourth reflector is nothing to do" {
+  var bench = Bench { world: World(:empty) }
+  for k in 1..=4 {
+    bench.tap(:reflector, vec2(0, F32(k) * 10))
+    expect bench.hand.has_acted == (k <= 3)
+  }
+}
+
+test "a jar that's held over a full chamber has acted only once there's room for a bead" {
+  var bench = Bench { world: World(:empty) }
+  for k in 0..400 {
+    bench.world.pour(:foam, vec2(F32(k % 80) * 2 - 80, 48 - F32(k / 80) * 2))
+  }
+
+  bench.tap(:pour, vec2(0, 0))
+  expect not bench.hand.has_acted
+  bench.drag(:pour, vec2(0, 0), vec2(0, 0), 20)
+  expect bench.hand.has_acted and bench.world.beads.poured > 400
+}

@@ -134,6 +134,11 @@ pub spec fn World.keeps_ladders_clear_of(self, place: Vec2, before: [Focus]) -> 
   }
 }
 
+// Whether the parts, the timings, the ladders and the beads are all just as they are in another.
+pub spec fn World.looks_same_as(self, other: World) -> Bool {
+  identical(@rig, other.rig) and identical(@foci, other.foci) and identical(@beads, other.beads)
+}
+
 fn would_fight(one: Vec2, other: Vec2) -> Bool { (one - other).length() <= sound.wavelength }
 
 // The focus that was set down takes the place of any that it would only fight.
