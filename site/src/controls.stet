@@ -27,7 +27,7 @@ pub view Header() {
       <button
         class="ghost"
         aria-pressed={session.show is not none}
-        on.click={session.set_showing(session.show is none)}
+        on.click={session.toggle_show()}
       >
         <Icon name={icons.sparkles}/>"Show"
       </button>
@@ -43,11 +43,32 @@ pub view Header() {
           </menus.Option>
         }
       </menus.Select>
+      <UndoButtons/>
       <button class="ghost icon" aria-label="How it works" on.click={keys.open_help()}>
         <Icon name={icons.info}/>
       </button>
     </div>
   </header>
+}
+
+// A button that's disabled can't keep the focus, so it goes to the page.
+view UndoButtons() {
+  fn undo() {
+    session.undo()
+    if not session.history.can_undo() { give_keys_back() }
+  }
+
+  fn redo() {
+    session.redo()
+    if not session.history.can_redo() { give_keys_back() }
+  }
+
+  <button class="ghost" disabled={not session.history.can_undo()} on.click={undo()}>
+    <Icon name={icons.undo_2}/>"Undo"
+  </button>
+  <button class="ghost" disabled={not session.history.can_redo()} on.click={redo()}>
+    <Icon name={icons.redo_2}/>"Redo"
+  </button>
 }
 
 view ErrandMenu() {

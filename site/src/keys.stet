@@ -3,11 +3,12 @@ import shading { vec2 }
 import widgets/dialog
 import widgets/shortcuts { Command }
 import ./hand { Tool }
+import ./history { most_changes }
 import ./material { Material }
 import ./session
 import ./timing { steps_per_cycle }
 
-type Action = tool(Tool) | jar(Material) | nudge(x: Int, y: Int) | next_ladder | show | waves | help
+type Action = tool(Tool) | jar(Material) | nudge(x: Int, y: Int) | next_ladder | show | waves | undo | redo | help
 
 const commands: List<Command<Action>> = [
   Command { id: :tool(:carry), label: "Carry", keys: "c" },
@@ -25,13 +26,18 @@ const commands: List<Command<Action>> = [
   Command { id: :next_ladder, label: "Next ladder", keys: "n" },
   Command { id: :show, label: "Show", keys: "p" },
   Command { id: :waves, label: "Waves", keys: "w" },
+  Command { id: :undo, label: "Undo", keys: "mod+z" },
+  Command { id: :redo, label: "Redo", keys: "mod+shift+z" },
   Command { id: :help, label: "Help", keys: "?" },
 ]
 
 var listener = shortcuts.Listener()
 var shows_help = false
 
-pub fn open_help() { @shows_help = true }
+pub fn open_help() {
+  session.end_arrow_keys()
+  @shows_help = true
+}
 
 pub fn press(event: KeyEvent) {
   chosen = @listener.press(event, commands) else return
@@ -40,8 +46,10 @@ pub fn press(event: KeyEvent) {
     :jar(kind) => session.choose_jar(kind)
     :nudge(x, y) => session.nudge_ladder(vec2(F32(x), F32(y)))
     :next_ladder => session.choose_next_ladder()
-    :show => session.set_showing(session.show is none)
+    :show => session.toggle_show()
     :waves => session.toggle_waves()
+    :undo => session.undo()
+    :redo => session.redo()
     :help => open_help()
   }
 }
@@ -61,6 +69,10 @@ pub view Help() {
       <p>
         "A green ring means that the sound pushes back from all sides, and can bear the heaviest "
         "bead there, as well as the kind that you last chose to pour."
+      </p>
+      <p>
+        "Undo takes back a press with its drag, a run of arrow keys, or a new layout, errand or "
+        "show. It goes back {most_changes} changes, within one visit, and Redo goes forward again."
       </p>
       <shortcuts.Sheet commands={commands}/>
       <button class="primary" on.click={@shows_help = false}>"Close"</button>

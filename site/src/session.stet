@@ -1,8 +1,10 @@
 // The page's state. The world is kept here and not on the GPU, so it outlasts the loss of one.
 import shading { Vec2, vec2 }
+import ./bench { Bench }
 import ./chamber
 import ./errands { Attempt, Errand }
 import ./hand { Hand, Tool }
+import ./history { History }
 import ./layouts { Layout }
 import ./material { Material }
 import ./show { Show }
@@ -19,6 +21,10 @@ pub var show: Show? = Show(@world)
 tested claim if @show is not none { @hand.tool == :carry and not @hand.is_refused() }
 
 pub var attempt: Attempt? = none
+
+// An errand has to be done with the beads that it starts with.
+tested claim if @attempt is not none { @hand.tool != :pour }
+
 pub var errands_done = Set<Errand>()
 
 // The picture fades from bands to waves as `wave_share` goes from 0.0 to 1.0.
@@ -30,6 +36,42 @@ pub var is_keyed = false
 
 // There's one hand, so while a finger is down any other is ignored.
 var pressed_pointer: Int? = none
+
+pub var history = History<Bench>()
+
+// A change that takes more than a moment. A press may find nothing to do, which isn't known until
+// it's over, so the bench from before it waits here.
+type Gesture = press(before: Bench) | arrow_keys
+var gesture: Gesture? = none
+
+pub fn bench() -> Bench { Bench { layout: @layout, world: @world, attempt: @attempt } }
+
+fn begin_change() {
+  end_gesture()
+  @history.record(bench())
+}
+
+fn end_gesture() {
+  if @gesture.take() is some(:press(before)) and @hand.has_acted { @history.record(before) }
+}
+
+// After this, the next arrow key begins another change.
+pub fn end_arrow_keys() {
+  if @gesture is some(:arrow_keys) { @gesture = none }
+}
+
+pub fn undo() {
+  if @pressed_pointer is none and @history.undo(bench()) is some(before) { bring_back(before) }
+}
+
+pub fn redo() {
+  if @pressed_pointer is none and @history.redo() is some(left) { bring_back(left) }
+}
+
+fn bring_back(kept: Bench) {
+  (@layout, @world, @attempt) = (kept.layout, kept.world, kept.attempt)
+  choose_tool(if @hand.tool == :pour and @attempt is not none { :carry } else { @hand.tool })
+}
 
 pub fn step() {
   @wave_share = shading.saturate(@wave_share + (if @shows_waves { 0.06 } else { -0.06 }))
@@ -43,6 +85,7 @@ pub fn step() {
 }
 
 pub fn start_over(chosen: Layout) {
+  begin_change()
   (@layout, @attempt) = (chosen, none)
   @world = World.stocked(chosen)
   @hand.choose(if chosen == :empty { :speakers } else { :carry })
@@ -50,14 +93,23 @@ pub fn start_over(chosen: Layout) {
 }
 
 pub fn start_errand(errand: Errand) {
+  begin_change()
   (@layout, @attempt) = (errand.layout, Attempt(errand))
   @world = errand.set_up()
   choose_tool(:carry)
 }
 
-pub fn leave_errand() { @attempt = none }
+pub fn leave_errand() {
+  begin_change()
+  @attempt = none
+}
 
-pub fn set_showing(is_showing: Bool) {
+pub fn toggle_show() {
+  if @show is none { begin_change() }
+  set_showing(@show is none)
+}
+
+fn set_showing(is_showing: Bool) {
   @hand.release(edit @world)
   if is_showing {
     @attempt = none
@@ -67,14 +119,19 @@ pub fn set_showing(is_showing: Bool) {
   @show = if is_showing { Show(@world) } else { none }
 }
 
-pub fn toggle_waves() { @shows_waves = not @shows_waves }
+pub fn toggle_waves() {
+  end_arrow_keys()
+  @shows_waves = not @shows_waves
+}
 
 pub fn choose_tool(tool: Tool) {
+  end_arrow_keys()
   @show = none
   @hand.choose(tool)
 }
 
 pub fn choose_jar(kind: Material) {
+  end_arrow_keys()
   if @attempt is not none { return }
   @show = none
   @hand.choose_jar(kind)
@@ -82,9 +139,12 @@ pub fn choose_jar(kind: Material) {
 
 // The arrow keys move the last focus, which is the one that was set down most recently.
 pub fn nudge_ladder(by: Vec2) {
+  is_in_run = @gesture is some(:arrow_keys)
   choose_tool(:carry)
   @is_keyed = true
   focus = @world.foci.last() else return
+  if not is_in_run { begin_change() }
+  @gesture = :arrow_keys
   @world.steer(@world.foci.size - 1, (focus.goal else focus.at) + by)
 }
 
@@ -98,6 +158,8 @@ pub fn press(event: PointerEvent) {
   if event.button != 0 or is_other_pointer(event) { return }
   @pressed_pointer = event.id
   @show = none
+  end_gesture()
+  @gesture = :press(bench())
   @hand.press(edit @world, place_of(event))
 }
 
@@ -107,9 +169,10 @@ pub fn move(event: PointerEvent) {
 }
 
 pub fn release(event: PointerEvent) {
-  if is_other_pointer(event) { return }
+  if @pressed_pointer != event.id { return }
   @pressed_pointer = none
   @hand.release(edit @world)
+  end_gesture()
 }
 
 pub fn leave(event: PointerEvent) {

@@ -95,3 +95,39 @@ pub fn is_mint(color: TestColor) -> Bool {
 }
 
 pub fn is_gold(color: TestColor) -> Bool { color.r > 220 and color.g > 190 and color.b < 150 }
+
+pub fn start_errand(tab: BrowserTab, title: Str) {
+  tab.click("Errands")
+  tab.click(css("[role=menuitem]", text: title))
+}
+
+pub fn press_at(tab: BrowserTab, x: F64, y: F64) {
+  point_at(tab, x, y)
+  tab.pointer_down()
+  tab.pointer_up()
+}
+
+// Drags in a straight line, in some even moves.
+pub fn drag(tab: BrowserTab, from: (F64, F64), to: (F64, F64), moves: Int, time: Duration = 0s) {
+  point_at(tab, from.0, from.1)
+  tab.pointer_down()
+  for k in 1..=moves {
+    share = F64(k) / F64(moves)
+    point_at(tab, from.0 + (to.0 - from.0) * share, from.1 + (to.1 - from.1) * share)
+    wait(time / moves)
+  }
+
+  tab.pointer_up()
+}
+
+pub fn tally(tab: BrowserTab) -> Text { tab.texts(css(".tally")).join("") }
+pub fn layout_name(tab: BrowserTab) -> Text { tab.texts(css("[aria-label=Layout]")).join("") }
+pub fn is_on(tab: BrowserTab, button: Str) -> Bool { tab.attribute(button, "aria-pressed") == "true" }
+
+// The errands that are ticked in their menu.
+pub fn ticks(tab: BrowserTab) -> List<Text> {
+  tab.click("Errands")
+  items = tab.texts(css("[role=menuitem]"))
+  tab.press("escape")
+  items.filter(item => item.ends_with("done")).map(item => Text(item.cut(',').0.trim()))
+}
