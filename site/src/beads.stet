@@ -1,5 +1,6 @@
 // The beads, and the count of them. Other modules can't write these fields, so however they move
 // the beads about, none is lost or counted twice.
+import json { Json }
 import shading { Vec2 }
 import ./material { Material }
 
@@ -30,6 +31,8 @@ pub type Beads {
   claim @fallen == @all.count(bead => bead.is_fallen) + @drained
   claim @drained >= 0 and @all.size <= capacity
   claim every method except [pour] { @are_same_as(old self) }
+
+pub Beads is Json
 
 // Whether these are the same beads, wherever they've got to and however they're counted.
 pub spec fn Beads.are_same_as(self, other: Beads) -> Bool {

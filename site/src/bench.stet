@@ -1,6 +1,75 @@
-// A bench is all that Undo, the shelf or a later visit brings back.
+// A bench is all that Undo, the shelf or a later visit brings back. The browser keeps it as text,
+// which anything may have happened to by the time that it's read.
+import json { Json }
+import math { tau }
+import shading { Vec2 }
+import ./arranging { most_reflectors, most_speakers }
+import ./beads { Bead }
+import ./chamber { is_in_air }
 import ./errands { Attempt }
 import ./layouts { Layout }
-import ./world { World }
+import ./rig { Rig }
+import ./steering { Focus }
+import ./world { World, most_foci }
+
+// In millimeters a second. Nothing makes a bead this fast, and a faster one could jump a wall.
+const impossible_speed: F32 = 10_000
+
+// No count gets this far, and one that began near the largest Int would overflow.
+const impossible_count = 1_000_000_000_000_000
 
 pub data Bench { layout: Layout, world: World, attempt: Attempt? = none }
+pub Bench is Json { is_saved = true }
+
+// This is none for a bench that couldn't be read back, so that it never replaces one that can.
+pub fn Bench.written(self) -> Text? {
+  if @is_possible() { json.encode(self) } else { none }
+}
+
+// The types' own rules refuse a timing of 32, a sixth ladder, a 401st bead and counts that are out.
+pub fn Bench.read(text: Str) -> Bench? {
+  found = json.decode_saved<Bench>(text) catch _ { return none }
+
+  // A field that has gone missing would otherwise take its default.
+  is_whole = count_fields(json.encode(found)) == count_fields(text)
+  if is_whole and found.is_possible() { found } else { none }
+}
+
+fn count_fields(text: Str) -> Int { text.bytes.count(byte => byte == ':') }
+
+// Whether play could have led to this, as far as the motion and the picture depend on it.
+fn Bench.is_possible(self) -> Bool {
+  are_possible_parts(@world.rig, @world.foci)
+    and are_possible_parts(@world.timed.0, @world.timed.1)
+    and @world.beads.all.all(is_possible_bead)
+    and @world.beads.poured < impossible_count
+    and 0 <= @world.phase <= tau
+    and (@attempt.map(attempt => is_possible_attempt(attempt, @layout)) else true)
+}
+
+fn are_possible_parts(rig: Rig, foci: [Focus]) -> Bool {
+  rig.speakers.size <= most_speakers
+    and rig.reflectors.size <= most_reflectors
+    and foci.size <= most_foci
+    and foci.all(is_possible_focus)
+    and rig.speakers.all(speaker => is_in_air(speaker.at) and is_direction(speaker.facing))
+    and rig.reflectors.all(
+      plate => is_in_air(plate.from) and is_in_air(plate.to) and plate.length() > 1
+    )
+}
+
+fn is_possible_focus(focus: Focus) -> Bool {
+  is_in_air(focus.at) and is_in_air(focus.goal else focus.at) and is_direction(focus.axis)
+}
+
+fn is_possible_bead(bead: Bead) -> Bool {
+  chamber.is_inside(bead.at) and bead.velocity.length() < impossible_speed
+}
+
+fn is_possible_attempt(attempt: Attempt, layout: Layout) -> Bool {
+  attempt.errand.layout == layout
+    and 0 <= attempt.in_hoop <= beads.capacity
+    and 0 <= attempt.steps_held < impossible_count
+}
+
+fn is_direction(vector: Vec2) -> Bool { vector.length().is_near(1, 0.01) }

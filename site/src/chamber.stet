@@ -14,6 +14,7 @@ pub const size = vec2(2 * half_width, tray_bottom - ceiling)
 const margin: F32 = 6
 
 pub fn is_in_air(at: Vec2) -> Bool { at.x.abs() < half_width and ceiling < at.y < tray_top }
+pub fn is_inside(at: Vec2) -> Bool { at.x.abs() <= half_width and ceiling <= at.y <= tray_bottom }
 pub fn is_in_tray(at: Vec2) -> Bool { at.y > tray_top }
 
 // Keeps a place far enough from the walls for a speaker to fit.

@@ -1,4 +1,5 @@
 // Small puzzles. Each sets up the chamber, and asks for some beads to be held inside a hoop.
+import json { Json }
 import shading { Vec2, vec2 }
 import ./layouts { Layout }
 import ./material { Material }
@@ -52,7 +53,13 @@ pub fn Errand.set_up(self) -> World {
 }
 
 // `steps_held` goes on counting once the errand is done, which times the celebration.
-pub type Attempt { pub readonly errand: Errand, pub readonly in_hoop: Int = 0, steps_held: Int = 0 }
+pub type Attempt {
+  pub readonly errand: Errand,
+  pub readonly in_hoop: Int = 0,
+  pub readonly steps_held: Int = 0,
+}
+
+pub Attempt is Json
 
 pub fn Attempt.new(errand: Errand) -> Attempt { Attempt { errand } }
 

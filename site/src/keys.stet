@@ -8,7 +8,16 @@ import ./material { Material }
 import ./session
 import ./timing { steps_per_cycle }
 
-type Action = tool(Tool) | jar(Material) | nudge(x: Int, y: Int) | next_ladder | show | waves | undo | redo | help
+type Action =
+  | tool(Tool)
+  | jar(Material)
+  | nudge(x: Int, y: Int)
+  | next_ladder
+  | show
+  | waves
+  | undo
+  | redo
+  | help
 
 const commands: List<Command<Action>> = [
   Command { id: :tool(:carry), label: "Carry", keys: "c" },

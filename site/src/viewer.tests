@@ -122,7 +122,10 @@ pub fn drag(tab: BrowserTab, from: (F64, F64), to: (F64, F64), moves: Int, time:
 
 pub fn tally(tab: BrowserTab) -> Text { tab.texts(css(".tally")).join("") }
 pub fn layout_name(tab: BrowserTab) -> Text { tab.texts(css("[aria-label=Layout]")).join("") }
-pub fn is_on(tab: BrowserTab, button: Str) -> Bool { tab.attribute(button, "aria-pressed") == "true" }
+
+pub fn is_on(tab: BrowserTab, button: Str) -> Bool {
+  tab.attribute(button, "aria-pressed") == "true"
+}
 
 // The errands that are ticked in their menu.
 pub fn ticks(tab: BrowserTab) -> List<Text> {

@@ -1,4 +1,5 @@
 // Everything in the chamber, and how it changes. Nothing here needs a GPU or a page.
+import json { Json }
 import math { tau }
 import random
 import shading { Vec2, vec2 }
@@ -30,7 +31,7 @@ pub type World {
   pub readonly foci: List<Focus>,
   pub readonly beads: Beads = Beads(),
   pub readonly phase: F32 = 0,
-  timed: (Rig, List<Focus>) = (Rig {}, []),
+  pub readonly timed: (Rig, List<Focus>) = (Rig {}, []),
   rng: random.Rng = random.new(1),
 }
   // Only pouring changes which beads there are. A step just moves them.
@@ -38,6 +39,8 @@ pub type World {
   // There are never more than five ladders, and only these three methods can cost one.
   claim @foci.size <= 5
   claim every method except [add_focus, merge_into, remove_focus] { @foci.size == old @foci.size }
+
+pub World is Json
 
 // A world with no beads in it.
 pub fn World.of(take rig: Rig, take foci: List<Focus>) -> World {
