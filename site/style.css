@@ -34,6 +34,9 @@ h1 { margin: 0; font: italic 400 1.5rem Georgia, serif; color: #ecd9b4; }
 .stage .alert { position: relative; }
 canvas { position: absolute; inset: 0; width: 100%; height: 100%; touch-action: none; }
 
+.troubles { position: absolute; inset: 0.25rem 0.5rem auto; display: grid; gap: 0.25rem; justify-items: center; pointer-events: none; }
+.troubles p { margin: 0; padding: 0.2rem 0.75rem; border-radius: var(--radius); text-align: center; color: #ffe2ad; background: #43351f; }
+
 footer { display: grid; gap: 0.4rem; padding: 0 1rem 0.6rem; }
 .tools { display: flex; flex-wrap: wrap; justify-content: center; gap: 0.4rem 0.75rem; }
 button[aria-pressed="true"] { color: #ffe2ad; background: #43351f; }

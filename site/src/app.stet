@@ -66,6 +66,7 @@ view Page() {
       if @has_gpu == false {
         <p class="alert">"This page needs a browser with WebGPU."</p>
       }
+      <controls.Troubles/>
     </div>
     <toolbar.Toolbar/>
     <keys.Help/>

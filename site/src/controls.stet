@@ -2,6 +2,7 @@
 import icons { Icon }
 import widgets/menus
 import ./errands { Errand }
+import ./keeping
 import ./keys
 import ./layouts { Layout }
 import ./session
@@ -90,4 +91,13 @@ view Tally() {
     <b>{session.world.beads.fallen}</b>" fallen = "
     <b>{session.world.beads.poured}</b>" poured"
   </p>
+}
+
+// These lie over the top of the chamber, so they take no room from it, and let a pointer through.
+pub view Troubles() {
+  <div class="troubles" role="alert">
+    if session.opened_unreadable { <p>{keeping.unreadable_words}</p> }
+    if not session.is_bench_kept { <p>"The browser wouldn't keep this bench for your next visit."</p> }
+    if not session.are_ticks_kept { <p>"The browser wouldn't keep an errand's tick."</p> }
+  </div>
 }

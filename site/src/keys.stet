@@ -83,6 +83,10 @@ pub view Help() {
         "Undo takes back a press with its drag, a run of arrow keys, or a new layout, errand or "
         "show. It goes back {most_changes} changes, within one visit, and Redo goes forward again."
       </p>
+      <p>
+        "This browser keeps your ticks, and the bench as your latest change, Undo or Redo left it. "
+        "Your next visit opens there."
+      </p>
       <shortcuts.Sheet commands={commands}/>
       <button class="primary" on.click={@shows_help = false}>"Close"</button>
     </dialog.Dialog>

@@ -1,31 +1,48 @@
 // The page's state. The world is kept here and not on the GPU, so it outlasts the loss of one.
 import shading { Vec2, vec2 }
+import storage
 import ./bench { Bench }
 import ./chamber
 import ./errands { Attempt, Errand }
 import ./hand { Hand, Tool }
 import ./history { History }
+import ./keeping
 import ./layouts { Layout }
 import ./material { Material }
 import ./show { Show }
 import ./world { World }
 
-pub var layout = Layout.banks
-pub var world = World.stocked(:banks)
+// A visit opens on the bench that was kept, if there's one that can be read.
+var kept = keeping.latest_bench()
+var opening: Bench =
+  if @kept is :bench(found) { found } else { Bench { layout: :banks, world: World.stocked(:banks) } }
+
+pub var layout = @opening.layout
+pub var world = @opening.world
 pub var hand = Hand()
 
 // The show runs until the tinkerer takes over.
-pub var show: Show? = Show(@world)
+pub var show: Show? = if @kept is :bench(_) { none } else { Show(@world) }
 
 // It asks her to drag a row, so that has to carry it, and no refusal may hide those words.
 tested claim if @show is not none { @hand.tool == :carry and not @hand.is_refused() }
 
-pub var attempt: Attempt? = none
+pub var attempt: Attempt? = @opening.attempt
 
 // An errand has to be done with the beads that it starts with.
 tested claim if @attempt is not none { @hand.tool != :pour }
 
-pub var errands_done = Set<Errand>()
+pub var errands_done = Set.of(keeping.ticks())
+
+live other_tabs = storage.watch(
+  keeping.tick_prefix,
+  on.outside_change: for errand in keeping.ticks() { @errands_done.add(errand) },
+)
+
+// These are put right by the next change that's kept.
+pub var opened_unreadable = @kept is :unreadable
+pub var is_bench_kept = true
+pub var are_ticks_kept = true
 
 // The picture fades from bands to waves as `wave_share` goes from 0.0 to 1.0.
 pub var shows_waves = false
@@ -51,6 +68,13 @@ fn begin_change() {
   @history.record(bench())
 }
 
+// Ends a change, an Undo or a Redo.
+fn keep() {
+  @opened_unreadable = false
+  @is_bench_kept = keeping.keep_bench(bench())
+  @are_ticks_kept = keeping.keep_ticks(@errands_done)
+}
+
 fn end_gesture() {
   if @gesture.take() is some(:press(before)) and @hand.has_acted { @history.record(before) }
 }
@@ -68,9 +92,10 @@ pub fn redo() {
   if @pressed_pointer is none and @history.redo() is some(left) { bring_back(left) }
 }
 
-fn bring_back(kept: Bench) {
-  (@layout, @world, @attempt) = (kept.layout, kept.world, kept.attempt)
+fn bring_back(wanted: Bench) {
+  (@layout, @world, @attempt) = (wanted.layout, wanted.world, wanted.attempt)
   choose_tool(if @hand.tool == :pour and @attempt is not none { :carry } else { @hand.tool })
+  keep()
 }
 
 pub fn step() {
@@ -80,7 +105,9 @@ pub fn step() {
   @world.step()
   if edit @attempt is some(trying) {
     trying.step(@world)
-    if trying.is_done() { @errands_done.add(trying.errand) }
+    if trying.is_done() and @errands_done.add(trying.errand) {
+      @are_ticks_kept = keeping.keep_ticks(@errands_done)
+    }
   }
 }
 
@@ -90,6 +117,7 @@ pub fn start_over(chosen: Layout) {
   @world = World.stocked(chosen)
   @hand.choose(if chosen == :empty { :speakers } else { :carry })
   set_showing(@show is not none and chosen != :empty)
+  keep()
 }
 
 pub fn start_errand(errand: Errand) {
@@ -97,16 +125,20 @@ pub fn start_errand(errand: Errand) {
   (@layout, @attempt) = (errand.layout, Attempt(errand))
   @world = errand.set_up()
   choose_tool(:carry)
+  keep()
 }
 
 pub fn leave_errand() {
   begin_change()
   @attempt = none
+  keep()
 }
 
 pub fn toggle_show() {
-  if @show is none { begin_change() }
-  set_showing(@show is none)
+  if @show is not none { return set_showing(false) }
+  begin_change()
+  set_showing(true)
+  keep()
 }
 
 fn set_showing(is_showing: Bool) {
@@ -146,6 +178,7 @@ pub fn nudge_ladder(by: Vec2) {
   if not is_in_run { begin_change() }
   @gesture = :arrow_keys
   @world.steer(@world.foci.size - 1, (focus.goal else focus.at) + by)
+  keep()
 }
 
 pub fn choose_next_ladder() {
@@ -173,6 +206,7 @@ pub fn release(event: PointerEvent) {
   @pressed_pointer = none
   @hand.release(edit @world)
   end_gesture()
+  if @hand.has_acted { keep() }
 }
 
 pub fn leave(event: PointerEvent) {

@@ -134,3 +134,23 @@ pub fn ticks(tab: BrowserTab) -> List<Text> {
   tab.press("escape")
   items.filter(item => item.ends_with("done")).map(item => Text(item.cut(',').0.trim()))
 }
+
+pub type Damage = cut_short | timing | ladders | bead | counts
+
+// Damages the text of a bench that has a speaker, a ladder and a bead.
+pub fn damaged(text: Str, damage: Damage) -> Text {
+  ladder = `{"at":{"x":70,"y":9},"axis":{"x":0,"y":1}},`
+  match damage {
+    :cut_short => text.first_bytes(text.size / 2)
+    :timing => with_value(text, `"step":`, "32")
+    :ladders => text.replace(`"foci":[`, `"foci":[` + ladder.repeat(5))
+    :bead => with_value(text, `"foam","at":{"x":`, "900")
+    :counts => with_value(text, `"fallen":`, "1")
+  }
+}
+
+// Replaces the number after the first `label`.
+fn with_value(text: Str, label: Str, value: Str) -> Text {
+  (before, some(after)) = text.cut_text(label) else panic("there's nothing to damage")
+  "{before}{label}{value}{after[after.bytes.skip(0, ascii_set("-.0123456789"))..]}"
+}
