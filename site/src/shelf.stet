@@ -1,0 +1,49 @@
+// The shelf's names and order, and the text that's kept for each bench on it.
+import json { Json }
+import unicode
+
+pub const most_benches = 12
+pub const longest_name = 30
+
+// This has the first line of an entry's text to itself, so a bench that's cut short keeps its name
+// and its place. A newer bench has a higher `number`.
+data Label { name: Text, number: Int }
+Label is Json { is_saved = true }
+
+// Names that differ only in case have one `id`. `bench` is its text, which may be damaged.
+pub data Entry { key id: Text, name: Text, number: Int, bench: Text }
+
+// The name that was meant, if it's allowed.
+pub fn name_from(typed: Str) -> Text? {
+  name = unicode.trim(typed)
+  if 1 <= unicode.grapheme_count(name) <= longest_name { Text(name) } else { none }
+}
+
+pub fn id_of(name: Str) -> Text { unicode.name_key(name) }
+
+// An entry that goes above all the others.
+pub fn Entry.new(name: Str, bench: Str, others: [Entry]) -> Entry {
+  highest = others.map(other => other.number).max() else 0
+
+  // Only a damaged label could have the last number of all.
+  Entry { id: id_of(name), name, number: highest.checked_add(1) else highest, bench }
+}
+
+pub fn Entry.written(self) -> Text {
+  "{json.encode(Label { name: @name, number: @number })}\n{@bench}"
+}
+
+// Whatever has become of its text, an entry is listed, so that it can be deleted.
+pub fn Entry.read(id: Str, text: Str) -> Entry {
+  (first_line, rest) = text.cut('\n')
+  bench = rest else ""
+  if json.try_decode<Label>(first_line) is some(label) and id_of(label.name) == id {
+    return Entry { id, name: label.name, number: label.number, bench }
+  }
+
+  Entry { id, name: id, number: 0, bench }
+}
+
+pub fn newest_first(entries: [Entry]) -> List<Entry> {
+  entries.sorted_by(entry => entry.number).reversed()
+}

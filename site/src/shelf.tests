@@ -1,0 +1,33 @@
+test "a name has 1 to 30 characters, without its outer spaces" {
+  expect name_from(" Plate ") == "Plate" and name_from("six cups, try 2?") == "six cups, try 2?"
+  for blank in ["", "   ", "\u{a0}\t\u{3000}"] { expect name_from(blank) is none }
+  for character in ["a", "é", "e\u{301}", "👩\u{200d}🔬"] {
+    expect name_from(character) == character
+    expect name_from(" {character.repeat(30)} ") == character.repeat(30)
+    expect name_from(character.repeat(31)) is none
+  }
+}
+
+test "names are the same if they differ only in case" {
+  expect id_of("Plate") == id_of("pLATE") and id_of("ÉCHO") == id_of("écho")
+  expect id_of("echo") != id_of("écho") and id_of("a b") != id_of("ab")
+}
+
+test "an entry reads back, whatever its name" (name: Text, bench: Text) {
+  entry = Entry("{name}\n\"", bench, [])
+  expect Entry.read(entry.id, entry.written()) == entry
+}
+
+test "a new entry goes above the others, even if it replaces one" {
+  var entries = List<Entry>()
+  for name in ["B", "C", "A"] { entries.push(Entry(name, "", entries)) }
+  entries[0] = Entry("b", "", entries)
+  expect newest_first(entries).map(entry => entry.name) == ["b", "A", "C"]
+}
+
+test "an entry that's cut short keeps its name, or at worst that name in lower case" {
+  text = Entry("Plate", "a bench", []).written()
+  expect Entry.read("plate", text.first_bytes(text.size - 3)).name == "Plate"
+  expect Entry.read("plate", text.first_bytes(5))
+    == Entry { id: "plate", name: "plate", number: 0, bench: "" }
+}
