@@ -17,6 +17,8 @@ header {
   padding: 0.75rem 1.5rem 0;
 }
 
+header .row { column-gap: 0.25rem; }
+
 h1 { margin: 0; font: italic 400 1.5rem Georgia, serif; color: #ecd9b4; }
 
 /* Its width doesn't follow its digits, or the header could wrap and move the chamber. */
@@ -30,12 +32,23 @@ h1 { margin: 0; font: italic 400 1.5rem Georgia, serif; color: #ecd9b4; }
 }
 .tally b { font-size: 1.25rem; font-variant-numeric: tabular-nums; color: var(--foreground); }
 
+/* Nor does this follow the layout's name, or Undo would move from under the pointer as it's used. */
+header [aria-label="Layout"] { min-width: 8.8em; justify-content: space-between; }
+
 .stage { position: relative; flex: 1; min-height: 12rem; display: grid; place-items: center; }
 .stage .alert { position: relative; }
 canvas { position: absolute; inset: 0; width: 100%; height: 100%; touch-action: none; }
 
-.troubles { position: absolute; inset: 0.25rem 0.5rem auto; display: grid; gap: 0.25rem; justify-items: center; pointer-events: none; }
-.troubles p { margin: 0; padding: 0.2rem 0.75rem; border-radius: var(--radius); text-align: center; color: #ffe2ad; background: #43351f; }
+.troubles {
+  position: absolute;
+  inset: 0.25rem 0.5rem auto;
+  display: grid;
+  justify-items: center;
+  gap: 0.25rem;
+  text-align: center;
+  pointer-events: none;
+}
+.troubles p { margin: 0; padding: 0.2rem 0.75rem; border-radius: 6px; color: #ffe2ad; background: #43351f; }
 
 footer { display: grid; gap: 0.4rem; padding: 0 1rem 0.6rem; }
 .tools { display: flex; flex-wrap: wrap; justify-content: center; gap: 0.4rem 0.75rem; }
@@ -51,21 +64,58 @@ button[aria-pressed="true"] { color: #ffe2ad; background: #43351f; }
 .bead-wood { background: #f9ad4b; }
 .bead-glass { background: #30cbe1; }
 
-.help { width: 34rem; }
+.help { width: 46rem; }
+.help h2 { outline: none; }
 .help p { color: var(--foreground); }
-.help dl.shortcuts { display: block; columns: 2; column-gap: 2.5rem; }
+.help dl.shortcuts { display: block; columns: 12em 3; column-gap: 2.5rem; }
+
+/* Only the list scrolls, so that the words above it stay in view. */
+.shelf[open] { display: flex; flex-direction: column; gap: 0.5rem; width: 30rem; }
+.shelf > *, .shelf h2 { margin: 0; }
+.shelf form { display: grid; grid-template-columns: minmax(0, 1fr) auto; gap: 0.5rem; }
+.shelf form button { align-self: end; }
+.shelf [role="status"] { flex: none; min-height: 1lh; color: #ecd9b4; }
+.shelf [role="status"], .shelf b, .confirm { overflow-wrap: anywhere; }
+.benches { min-height: 4rem; overflow-y: auto; outline: none; }
+.benches li { gap: 0.5rem; }
+.benches b { flex: 1; font-weight: 500; white-space: pre-wrap; }
+
+.thumbnail {
+  flex: none;
+  display: grid;
+  place-items: center;
+  width: 4.5rem;
+  height: 2.75rem;
+  border-radius: 3px;
+  background: #0c0e18;
+}
+.thumbnail circle { fill: #d9a95c; }
+.thumbnail .plate { stroke: #bcc5d1; stroke-width: 3.5; }
+.thumbnail .ladder { stroke: #b765c9; stroke-width: 13; stroke-dasharray: 3 3; }
+
+@media (max-width: 48rem) {
+  header .ghost:not(.icon) svg { display: none; }
+
+  /* The look's larger type for a touch screen would push the tools off a phone's edge. */
+  header, footer, header button, footer button { font-size: var(--font-size); }
+}
 
 @media (max-width: 40rem) {
   :root { --font-size: 13px; --spacing: 3px; }
   header, header .row { justify-content: center; }
   header { padding-inline: 0.5rem; }
-  header .ghost:not(.icon) svg { display: none; }
+
+  /* A name goes above its buttons. */
+  .benches li { display: grid; grid-template-columns: auto auto 1fr; justify-items: start; }
+  .benches .thumbnail { grid-row: span 2; }
+  .benches b { grid-column: span 2; }
 
   /* A hint that wraps mustn't resize the chamber under a finger. */
   .line { min-height: 3lh; }
 }
 
 @media (width < 360px) {
+  header .row { column-gap: 0; }
   footer { padding-inline: 0; }
   .tools svg { display: none; }
 }

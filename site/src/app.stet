@@ -7,6 +7,7 @@ import ./controls
 import ./keys
 import ./picture/picture
 import ./session
+import ./shelving
 import ./toolbar
 import ./world { steps_per_second }
 
@@ -70,5 +71,6 @@ view Page() {
     </div>
     <toolbar.Toolbar/>
     <keys.Help/>
+    <shelving.Shelf/>
   </main>
 }

@@ -6,6 +6,7 @@ import ./keeping
 import ./keys
 import ./layouts { Layout }
 import ./session
+import ./shelving
 
 // A menu's button gets the focus as it closes, and would take the page's keys for itself.
 fn give_keys_back() { Window.focus("page") }
@@ -45,6 +46,9 @@ pub view Header() {
         }
       </menus.Select>
       <UndoButtons/>
+      <button class="ghost" aria-haspopup="dialog" on.click={shelving.open()}>
+        <Icon name={icons.library}/>"Shelf"
+      </button>
       <button class="ghost icon" aria-label="How it works" on.click={keys.open_help()}>
         <Icon name={icons.info}/>
       </button>
@@ -97,7 +101,9 @@ view Tally() {
 pub view Troubles() {
   <div class="troubles" role="alert">
     if session.opened_unreadable { <p>{keeping.unreadable_words}</p> }
-    if not session.is_bench_kept { <p>"The browser wouldn't keep this bench for your next visit."</p> }
+    if not session.is_bench_kept {
+      <p>"The browser wouldn't keep this bench for your next visit."</p>
+    }
     if not session.are_ticks_kept { <p>"The browser wouldn't keep an errand's tick."</p> }
   </div>
 }

@@ -116,7 +116,7 @@ test "an arrow key with no ladder to move isn't a change" {
   set_time_limit(4m)
   tab = open_still()
   tab.click("Remove")
-  for x in [-46.0, 0.0, 46.0] { press_at(tab, x, 0) }
+  for x in [-46.0, 0.0, 46.0] { press_at(tab, x, -19) }
   tab.press("up")
   expect count_undos(tab) == 3
 }
@@ -178,4 +178,15 @@ test "the keys still work when the focused Undo runs out" {
   tab.press("up")
   tab.press_in("Undo", "enter")
   expect tab.is_focused(css("main"))
+}
+
+test "Undo stays under the pointer as it goes back through the layouts" {
+  set_time_limit(4m)
+  tab = open_still()
+  tab.resize(each(320, 600, 960, 1280), 720)
+  before = tab.bounding_box("Undo")
+  for layout in Layout.all {
+    choose_layout(tab, layout.label)
+    expect tab.bounding_box("Undo") == before
+  }
 }

@@ -1,12 +1,15 @@
 // What the browser keeps between visits. Each thing has a key of its own, so that no write can harm
 // another, whichever tab makes it. Those that keep something return false if the browser won't.
+// The shelf and the ticks are in the area `:unsent`, which outlasts a crash of the browser.
 import ./bench { Bench }
 import ./errands { Errand }
+import ./shelf { Entry }
 
 pub const unreadable_words = "That bench couldn't be read."
 
 const bench_key = "bench"
 pub const tick_prefix = "tick/"
+pub const shelf_prefix = "shelf/"
 
 pub type Kept = nothing | unreadable | bench(Bench)
 
@@ -25,7 +28,6 @@ fn has_tick(errand: Errand) -> Bool { Storage.get(:unsent, tick_key(errand)) is 
 
 pub fn ticks() -> List<Errand> { Errand.all.filter(errand => has_tick(errand)) }
 
-// Unlike `:local`, the area `:unsent` outlasts a crash of the browser.
 pub fn keep_ticks(done: Set<Errand>) -> Bool {
   var are_kept = true
   for errand in done {
@@ -36,3 +38,39 @@ pub fn keep_ticks(done: Set<Errand>) -> Bool {
 
   are_kept
 }
+
+fn shelf_key(id: Str) -> Text { "{shelf_prefix}{id}" }
+
+// The shelf as it is now, whichever tab last changed it, newest first.
+pub fn shelved() -> List<Entry> {
+  var entries = List<Entry>()
+  for key in Storage.keys(:unsent) {
+    id = key.strip_prefix(shelf_prefix) else continue
+    if Storage.get(:unsent, key) is some(text) { entries.push(Entry.read(id, text)) }
+  }
+
+  shelf.newest_first(entries)
+}
+
+pub fn shelved_bench(id: Str) -> Bench? {
+  Bench.read(Entry.read(id, try Storage.get(:unsent, shelf_key(id))).bench)
+}
+
+// `taken` has the name of the bench that's in the way.
+pub type Shelving = saved | taken(name: Text) | full | failed
+
+pub fn shelve(name: Str, wanted: Bench, may_replace: Bool) -> Shelving {
+  text = Bench { ..wanted, attempt: none }.written() else return :failed
+  others = shelved()
+  entry = Entry(name, text, others)
+  key = shelf_key(entry.id)
+  if Storage.get(:unsent, key) is some(there) {
+    if not may_replace { return :taken(Entry.read(entry.id, there).name) }
+  } else if others.size >= shelf.most_benches {
+    return :full
+  }
+
+  if Storage.set(:unsent, key, entry.written()) { :saved } else { :failed }
+}
+
+pub fn unshelve(id: Str) -> Bool { Storage.set(:unsent, shelf_key(id), none) }

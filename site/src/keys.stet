@@ -6,6 +6,7 @@ import ./hand { Tool }
 import ./history { most_changes }
 import ./material { Material }
 import ./session
+import ./shelf { most_benches }
 import ./timing { steps_per_cycle }
 
 type Action =
@@ -66,7 +67,8 @@ pub fn press(event: KeyEvent) {
 pub view Help() {
   if @shows_help {
     <dialog.Dialog class="help" aria-label="How it works" on.close={@shows_help = false}>
-      <h2>"How it works"</h2>
+      // The focus starts here, or a small screen would open scrolled down to Close.
+      <h2 tabindex="-1" autofocus>"How it works"</h2>
       <p>
         "The speakers all play one note, too high to hear. Where their waves meet they make loud "
         "bands, which glow, and quiet lines between them, into which beads are pushed."
@@ -80,12 +82,12 @@ pub view Help() {
         "bead there, as well as the kind that you last chose to pour."
       </p>
       <p>
-        "Undo takes back a press with its drag, a run of arrow keys, or a new layout, errand or "
-        "show. It goes back {most_changes} changes, within one visit, and Redo goes forward again."
+        "Undo takes back a press with its drag, a run of arrow keys, or a new layout, errand, "
+        "show or bench. It goes back {most_changes} changes in one visit, and Redo goes forward."
       </p>
       <p>
-        "This browser keeps your ticks, and the bench as your latest change, Undo or Redo left it. "
-        "Your next visit opens there."
+        "The shelf holds {most_benches} benches by name, without their errands. This browser keeps "
+        "those and your ticks, and your next visit opens where your last change, Undo or Redo ended."
       </p>
       <shortcuts.Sheet commands={commands}/>
       <button class="primary" on.click={@shows_help = false}>"Close"</button>

@@ -14,8 +14,12 @@ import ./world { World }
 
 // A visit opens on the bench that was kept, if there's one that can be read.
 var kept = keeping.latest_bench()
-var opening: Bench =
-  if @kept is :bench(found) { found } else { Bench { layout: :banks, world: World.stocked(:banks) } }
+
+var opening: Bench = if @kept is :bench(found) {
+  found
+} else {
+  Bench { layout: :banks, world: World.stocked(:banks) }
+}
 
 pub var layout = @opening.layout
 pub var world = @opening.world
@@ -90,6 +94,11 @@ pub fn undo() {
 
 pub fn redo() {
   if @pressed_pointer is none and @history.redo() is some(left) { bring_back(left) }
+}
+
+pub fn open_bench(shelved: Bench) {
+  begin_change()
+  bring_back(shelved)
 }
 
 fn bring_back(wanted: Bench) {
