@@ -4,6 +4,7 @@ import gpu
 import graphics
 import site
 import ./controls
+import ./keeping
 import ./keys
 import ./picture/picture
 import ./session
@@ -13,6 +14,17 @@ import ./world { steps_per_second }
 
 // Adding up the waves is most of a frame's work, and it's several times quicker as Wasm.
 const config = site.Config { wasm: ["site/src/motion", "site/src/traps"] }
+
+// Nothing else writes to the browser's storage, and only the shelf's dialog changes the shelf.
+claim never uses Storage.set except [
+  keeping.keep_bench,
+  keeping.keep_ticks,
+  keeping.shelve,
+  keeping.unshelve,
+]
+
+claim never uses keeping.shelve except [shelving.ShelfDialog]
+claim never uses keeping.unshelve except [shelving.ShelfDialog]
 
 var screen: HTMLCanvasElement? = none
 var has_gpu: Bool? = none

@@ -23,11 +23,25 @@ pub Bench is Json { is_saved = true }
 
 // This is none for a bench that couldn't be read back, so that it never replaces one that can.
 pub fn Bench.written(self) -> Text? {
+  claim (result is not none) == @is_possible()
+  claim if result is some(text) { identical(Bench.read(text), some(self)) }
+
   if @is_possible() { json.encode(self) } else { none }
 }
 
 // The types' own rules refuse a timing of 32, a sixth ladder, a 401st bead and counts that are out.
 pub fn Bench.read(text: Str) -> Bench? {
+  claim if result is some(opened) {
+    spec counts = opened.world.beads
+    counts.floating + counts.fallen == counts.poured
+      and counts.all.size <= 400
+      and opened.world.foci.size <= 5
+      and opened.world.rig.speakers.size <= 72
+      and opened.world.rig.reflectors.size <= 3
+      and (every speaker in opened.world.rig.speakers { speaker.step <= 31 })
+      and (every bead in counts.all { bead.at.x.abs() <= 90 and -51 <= bead.at.y <= 59 })
+  }
+
   found = json.decode_saved<Bench>(text) catch _ { return none }
 
   // A field that has gone missing would otherwise take its default.

@@ -26,13 +26,6 @@ fn read_back(kept: Bench) -> Bench {
   Bench.read(text) else panic("a bench that was written can't be read")
 }
 
-// A world's random numbers can only be compared as text.
-fn are_same(one: Bench, other: Bench) -> Bool {
-  (one.world.rig, one.world.foci, one.world.beads)
-      == (other.world.rig, other.world.foci, other.world.beads)
-    and json.encode(one) == json.encode(other)
-}
-
 test "a bench that's read back in the middle of a flick goes on just as the original does" {
   set_time_limit(2m)
   var original = Bench { layout: :banks, world: World.stocked(:banks) }
@@ -49,19 +42,19 @@ test "a bench that's read back in the middle of a flick goes on just as the orig
 
   original.world.pour(:wood, vec2(0, 0))
   opened.world.pour(:wood, vec2(0, 0))
-  expect original.world.beads.fallen > 0 and are_same(opened, original)
+  expect original.world.beads.fallen > 0 and opened == original
 }
 
 test "the fullest bench reads back, and still does once beads have drained" {
   set_time_limit(2m)
   var full = fullest_bench()
-  expect are_same(read_back(full), full)
+  expect read_back(full) == full
   for _ in 0..40 {
     full.world.pour(:glass, vec2(87, 48))
     full.world.step()
   }
 
-  expect full.world.beads.poured > 400 and are_same(read_back(full), full)
+  expect full.world.beads.poured > 400 and read_back(full) == full
 }
 
 test "every layout and errand reads back" {
@@ -71,7 +64,7 @@ test "every layout and errand reads back" {
     Bench { layout, world: World.stocked(layout) },
     Bench { layout: errand.layout, world: errand.set_up(), attempt: Attempt(errand) },
   ] {
-    expect are_same(read_back(kept), kept)
+    expect read_back(kept) == kept
   }
 }
 
@@ -92,7 +85,7 @@ test "whatever the hand does, the bench reads back" (strokes: List<Stroke>) {
     for _ in 0..3 { played.world.step() }
   }
 
-  expect are_same(read_back(played), played)
+  expect read_back(played) == played
 }
 
 test "beads that are squeezed into a corner by a plate can still be kept, on every frame" {

@@ -19,6 +19,12 @@ pub fn latest_bench() -> Kept {
 }
 
 pub fn keep_bench(latest: Bench) -> Bool {
+  claim before Storage.set(area, _, saved) {
+    area == :local and saved is not none and saved == latest.written()
+  }
+
+  claim result == Storage.set returned true
+
   text = latest.written() else return false
   Storage.set(:local, bench_key, text)
 }
@@ -29,6 +35,9 @@ fn has_tick(errand: Errand) -> Bool { Storage.get(:unsent, tick_key(errand)) is 
 pub fn ticks() -> List<Errand> { Errand.all.filter(errand => has_tick(errand)) }
 
 pub fn keep_ticks(done: Set<Errand>) -> Bool {
+  // No tick is taken back, and no shelved bench is touched.
+  claim before Storage.set(_, key, text) { key.starts_with("tick/") and text is not none }
+
   var are_kept = true
   for errand in done {
     if not has_tick(errand) and not Storage.set(:unsent, tick_key(errand), "done") {
@@ -60,6 +69,21 @@ pub fn shelved_bench(id: Str) -> Bench? {
 pub type Shelving = saved | taken(name: Text) | full | failed
 
 pub fn shelve(name: Str, wanted: Bench, may_replace: Bool) -> Shelving {
+  // It writes once, under its own name, and unless it may replace, only where it has found nothing.
+  claim Storage.set.calls.size <= 1
+  claim before Storage.set(area, written, _) {
+    written == "shelf/{shelf.id_of(name)}"
+      and (may_replace or last Storage.get(area, written) returned none)
+  }
+
+  // A new name needs room.
+  claim before Storage.set(area, written, _) {
+    not last Storage.get(area, written) returned none
+      or (last shelved returned all and all.size < 12)
+  }
+
+  claim (result is :saved) == Storage.set returned true
+
   text = Bench { ..wanted, attempt: none }.written() else return :failed
   others = shelved()
   entry = Entry(name, text, others)
@@ -73,4 +97,8 @@ pub fn shelve(name: Str, wanted: Bench, may_replace: Bool) -> Shelving {
   if Storage.set(:unsent, key, entry.written()) { :saved } else { :failed }
 }
 
-pub fn unshelve(id: Str) -> Bool { Storage.set(:unsent, shelf_key(id), none) }
+pub fn unshelve(id: Str) -> Bool {
+  claim before Storage.set(_, key, _) { key == "shelf/{id}" }
+
+  Storage.set(:unsent, shelf_key(id), none)
+}

@@ -30,6 +30,8 @@ pub fn Entry.new(name: Str, bench: Str, others: [Entry]) -> Entry {
 }
 
 pub fn Entry.written(self) -> Text {
+  claim Entry.read(@id, result).bench == @bench
+
   "{json.encode(Label { name: @name, number: @number })}\n{@bench}"
 }
 

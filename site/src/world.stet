@@ -24,6 +24,9 @@ pub const most_foci = 5
 // A focus closes this share of the way to its goal at each step, which smooths a pointer's jerks.
 const glide: F32 = 0.11
 
+// A generator is kept as its numbers, since those can be proved to read back as they were written.
+type RngState = (u64, u64, u64, u64) where it != (0, 0, 0, 0)
+
 // `phase` is how far the sound has got through its cycle, slowed down enough to watch. `timed` has
 // the rig and the foci as they were when the timings were last worked out.
 pub type World {
@@ -32,7 +35,7 @@ pub type World {
   pub readonly beads: Beads = Beads(),
   pub readonly phase: F32 = 0,
   pub readonly timed: (Rig, List<Focus>) = (Rig {}, []),
-  rng: random.Rng = random.new(1),
+  rng_state: RngState = random.new(1).stand_in(),
 }
   // Only pouring changes which beads there are. A step just moves them.
   claim every method except [pour, stock, stock_ladder] { @beads.are_same_as(old @beads) }
@@ -40,7 +43,7 @@ pub type World {
   claim @foci.size <= 5
   claim every method except [add_focus, merge_into, remove_focus] { @foci.size == old @foci.size }
 
-pub World is Json
+pub World is Json { rng_state as "rng" }
 
 // A world with no beads in it.
 pub fn World.of(take rig: Rig, take foci: List<Focus>) -> World {
@@ -88,7 +91,9 @@ pub fn World.pour(edit self, material: Material, at: Vec2) {
   claim @beads.poured == old @beads.poured + (if old @beads.floating < capacity { 1 } else { 0 })
   claim if @beads.poured > old @beads.poured { @beads.all.last()?.material == material }
 
-  (x, y) = @rng.normal32_pair()
+  var rng = random.Rng.from_stand_in(@rng_state) else panic("a generator's state was all zeros")
+  (x, y) = rng.normal32_pair()
+  @rng_state = rng.stand_in()
   @beads.pour(material, chamber.nearest_in_air(at) + vec2(x, y) * 0.2, vec2(x, y) * 5)
 }
 
