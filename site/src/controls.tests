@@ -1,5 +1,6 @@
 // Undo and Redo. A tab with no GPU keeps still, which makes its test quick.
 import test_tabs { BrowserTab, css, open_tab, wait }
+import ./bench
 import ./viewer {
   choose_layout, drag, is_on, layout_name, open_chamber, point_at, press_at, start_errand, tally,
 }
@@ -189,4 +190,25 @@ test "Undo stays under the pointer as it goes back through the layouts" {
     choose_layout(tab, layout.label)
     expect tab.bounding_box("Undo") == before
   }
+}
+
+test "the arrow keys that pick from a menu aren't a change of their own" {
+  tab = open_still()
+  tab.click(each("Layout", "Errands"))
+  for key in ["down", "down", "up", "enter"] { tab.press(key) }
+  expect count_undos(tab) == 1
+}
+
+test "Free play in the middle of a drag is a change of its own, and the drag's end is still kept" {
+  set_time_limit(4m)
+  tab = open_still()
+  start_errand(tab, "A steady hand")
+  point_at(tab, 52, 6)
+  tab.pointer_down()
+  tab.press_in("Free play", "enter")
+  point_at(tab, 62, 6)
+  tab.pointer_up()
+  kept = bench.Bench.read(tab.stored(:local, "bench") else "") else panic("nothing was kept")
+  expect kept.attempt is none and kept.world.foci[0].goal?.x.round() == 62
+  expect count_undos(tab) == 3
 }
