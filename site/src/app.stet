@@ -20,10 +20,12 @@ claim never uses Storage.set except [
   keeping.keep_bench,
   keeping.keep_ticks,
   keeping.shelve,
+  keeping.rename,
   keeping.unshelve,
 ]
 
 claim never uses keeping.shelve except [shelving.ShelfDialog]
+claim never uses keeping.rename except [shelving.ShelfDialog]
 claim never uses keeping.unshelve except [shelving.ShelfDialog]
 
 var screen: HTMLCanvasElement? = none

@@ -97,6 +97,29 @@ pub fn shelve(name: Str, wanted: Bench, may_replace: Bool) -> Shelving {
   if Storage.set(:unsent, key, entry.written()) { :saved } else { :failed }
 }
 
+// `gone` means that another tab has deleted or renamed the bench.
+pub type Renaming = renamed | taken(name: Text) | gone | failed
+
+// A new id means a new key. The old one goes last, so that no failure or crash can lose the bench.
+pub fn rename(id: Str, name: Str) -> Renaming {
+  (old_key, new_key) = (shelf_key(id), shelf_key(shelf.id_of(name)))
+  text = Storage.get(:unsent, old_key) else return :gone
+  entry = Entry.read(id, text).renamed(name)
+  is_moving = entry.id != id
+  if is_moving and Storage.get(:unsent, new_key) is some(there) {
+    return :taken(Entry.read(entry.id, there).name)
+  }
+
+  if not Storage.set(:unsent, new_key, entry.written()) { return :failed }
+  if is_moving and not Storage.set(:unsent, old_key, none) {
+    // Or the bench would be listed twice.
+    _ = Storage.set(:unsent, new_key, none)
+    return :failed
+  }
+
+  :renamed
+}
+
 pub fn unshelve(id: Str) -> Bool {
   claim before Storage.set(_, key, _) { key == "shelf/{id}" }
 

@@ -6,12 +6,13 @@ pub const most_benches = 12
 pub const longest_name = 30
 
 // This has the first line of an entry's text to itself, so a bench that's cut short keeps its name
-// and its place. A newer bench has a higher `number`.
-data Label { name: Text, number: Int }
+// and its place. A newer bench has a higher `number`. One that's been renamed has the `first_id`
+// that it was saved under.
+data Label { name: Text, number: Int, first_id: Text? = none }
 Label is Json { is_saved = true }
 
 // Names that differ only in case have one `id`. `bench` is its text, which may be damaged.
-pub data Entry { key id: Text, name: Text, number: Int, bench: Text }
+pub data Entry { key id: Text, name: Text, number: Int, first_id: Text? = none, bench: Text }
 
 // The name that was meant, if it's allowed.
 pub fn name_from(typed: Str) -> Text? {
@@ -29,10 +30,21 @@ pub fn Entry.new(name: Str, bench: Str, others: [Entry]) -> Entry {
   Entry { id: id_of(name), name, number: highest.checked_add(1) else highest, bench }
 }
 
+// Two entries can have one number, if two tabs saved at once or their labels are damaged. Their
+// first ids then decide their order, so that renaming one doesn't move it.
+pub fn Entry.place(self) -> (Int, Text) { (@number, @first_id else @id) }
+
+pub fn Entry.renamed(self, name: Str) -> Entry {
+  claim result.name == name and result.bench == @bench and result.place() == @place()
+
+  Entry { ..self, id: id_of(name), name, first_id: @first_id else @id }
+}
+
 pub fn Entry.written(self) -> Text {
   claim Entry.read(@id, result).bench == @bench
+  claim if @id == id_of(@name) { Entry.read(@id, result) == self }
 
-  "{json.encode(Label { name: @name, number: @number })}\n{@bench}"
+  "{json.encode(Label { name: @name, number: @number, first_id: @first_id })}\n{@bench}"
 }
 
 // Whatever has become of its text, an entry is listed, so that it can be deleted.
@@ -40,12 +52,12 @@ pub fn Entry.read(id: Str, text: Str) -> Entry {
   (first_line, rest) = text.cut('\n')
   bench = rest else ""
   if json.try_decode<Label>(first_line) is some(label) and id_of(label.name) == id {
-    return Entry { id, name: label.name, number: label.number, bench }
+    return Entry { id, name: label.name, number: label.number, first_id: label.first_id, bench }
   }
 
   Entry { id, name: id, number: 0, bench }
 }
 
 pub fn newest_first(entries: [Entry]) -> List<Entry> {
-  entries.sorted_by(entry => entry.number).reversed()
+  entries.sorted_by(entry => entry.place()).reversed()
 }

@@ -31,3 +31,8 @@ test "an entry that's cut short keeps its name, or at worst that name in lower c
   expect Entry.read("plate", text.first_bytes(5))
     == Entry { id: "plate", name: "plate", number: 0, bench: "" }
 }
+
+test "an entry from before there was renaming still reads" {
+  expect Entry.read("plate", `{"name":"Plate","number":7}` + "\na bench")
+    == Entry { id: "plate", name: "Plate", number: 7, bench: "a bench" }
+}
