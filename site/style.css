@@ -70,18 +70,21 @@ button[aria-pressed="true"] { color: #ffe2ad; background: #43351f; }
 .help dl.shortcuts { display: block; columns: 12em 3; column-gap: 2.5rem; }
 
 /* Only the list scrolls, so that the words above it stay in view. */
-.shelf[open] { display: flex; flex-direction: column; gap: 0.5rem; width: 30rem; }
+.shelf[open] { display: flex; flex-direction: column; gap: 0.5rem; width: 35rem; }
 .shelf > *, .shelf h2 { margin: 0; }
 .shelf form { display: grid; grid-template-columns: minmax(0, 1fr) auto; gap: 0.5rem; }
 .shelf form button { align-self: end; }
 .shelf [role="status"] { flex: none; min-height: 1lh; color: #ecd9b4; }
 .shelf [role="status"], .shelf b, .confirm { overflow-wrap: anywhere; }
 .benches { min-height: 4rem; overflow-y: auto; outline: none; }
-.benches li { gap: 0.5rem; }
-.benches b { flex: 1; font-weight: 500; white-space: pre-wrap; }
+.benches li { display: grid; grid-template-columns: auto minmax(0, 1fr) auto; gap: 0.5rem; }
+.benches b { font-weight: 500; white-space: pre-wrap; }
+.benches .actions { display: flex; flex-wrap: wrap; gap: 0.25rem; }
+
+/* The padding is for the focus ring, which the list would cut off. */
+.benches form { grid-column: 1 / -1; grid-template-columns: minmax(0, 1fr) auto auto; padding: 2px; }
 
 .thumbnail {
-  flex: none;
   display: grid;
   place-items: center;
   width: 4.5rem;
@@ -106,12 +109,18 @@ button[aria-pressed="true"] { color: #ffe2ad; background: #43351f; }
   header { padding-inline: 0.5rem; }
 
   /* A name goes above its buttons. */
-  .benches li { display: grid; grid-template-columns: auto auto 1fr; justify-items: start; }
+  .benches li { grid-template-columns: auto minmax(0, 1fr); }
   .benches .thumbnail { grid-row: span 2; }
-  .benches b { grid-column: span 2; }
 
   /* A hint that wraps mustn't resize the chamber under a finger. */
   .line { min-height: 3lh; }
+}
+
+/* Three buttons no longer fit beside a picture, or two beside a field. */
+@media (max-width: 27rem) {
+  .benches .thumbnail { grid-row: auto; }
+  .benches .actions, .benches form label { grid-column: 1 / -1; }
+  .benches form { grid-template-columns: auto 1fr; }
 }
 
 @media (width < 360px) {

@@ -87,7 +87,8 @@ pub view Help() {
       </p>
       <p>
         "The shelf holds {most_benches} benches by name, without their errands. This browser keeps "
-        "those and your ticks, and your next visit opens where your last change, Undo or Redo ended."
+        "those and your ticks, and your next visit opens where your last change, Undo or Redo ended. "
+        "Rename gives a shelved bench a new name, and leaves it in its place."
       </p>
       <shortcuts.Sheet commands={commands}/>
       <button class="primary" on.click={@shows_help = false}>"Close"</button>

@@ -1,4 +1,5 @@
-// The dialog in which benches are saved, opened and deleted.
+// The dialog in which benches are saved, opened, renamed and deleted.
+import browser
 import icons { Icon }
 import storage
 import widgets/dialog
@@ -9,6 +10,7 @@ import ./shelf { Entry, longest_name, most_benches }
 import ./steering { rungs_each_way }
 
 const lost_for_good = "Undo won't put the saved bench back on the shelf."
+const bad_name_words = "A name needs 1 to {longest_name} characters."
 
 var is_open = false
 
@@ -30,20 +32,26 @@ view ShelfDialog() {
   // Words that are said again are drawn afresh, so that a screen reader hears them again.
   var times_said = 0
 
-  live other_tabs =
-    storage.watch(keeping.shelf_prefix, on.outside_change: @entries = keeping.shelved())
+  // The id of the bench whose field is open.
+  var renaming: Text? = none
+
+  live other_tabs = storage.watch(keeping.shelf_prefix, on.outside_change: list_again())
+
+  fn list_again() {
+    @entries = keeping.shelved()
+    if not @entries.any(entry => @renaming == entry.id) { @renaming = none }
+  }
 
   fn report(words: Str) {
     @notice = words
     @times_said += 1
-    @entries = keeping.shelved()
+    list_again()
   }
 
   action save() {
     skip if running
 
-    name =
-      shelf.name_from(@typed) else return report("A name needs 1 to {longest_name} characters.")
+    name = shelf.name_from(@typed) else return report(bad_name_words)
 
     // The chamber runs on while the question is asked, and another tab may change the shelf.
     wanted = session.bench()
@@ -91,13 +99,49 @@ view ShelfDialog() {
     )
   }
 
+  fn open_field(id: Str) {
+    @renaming = Text(id)
+    @notice = ""
+    go_to_field()
+  }
+
+  fn close_field(id: Str) {
+    @renaming = none
+    @notice = ""
+    Window.focus("rename-{id}")
+  }
+
+  fn refuse_name(words: Str) {
+    report(words)
+    go_to_field()
+  }
+
+  fn rename(entry: Entry, wanted: Str) {
+    name = shelf.name_from(wanted) else return refuse_name(bad_name_words)
+    if name == entry.name { return close_field(entry.id) }
+    match keeping.rename(entry.id, name) {
+      :renamed => {
+        close_field(shelf.id_of(name))
+        report("Renamed “{entry.name}” to “{name}”.")
+      }
+      :taken(other) => refuse_name("Another bench is already called “{other}”.")
+      :gone => report("“{entry.name}” has been renamed or deleted in another tab.")
+      :failed => refuse_name("Renaming failed. The browser wouldn't keep that name.")
+    }
+  }
+
   fn open_bench(id: Str) {
     wanted = keeping.shelved_bench(id) else return report(keeping.unreadable_words)
     session.open_bench(wanted)
     @is_open = false
   }
 
-  <dialog.Dialog class="shelf" aria-label="Shelf" on.close={@is_open = false}>
+  // Escape closes an open field first, wherever the focus is.
+  fn back_out() {
+    if @renaming is some(id) { close_field(id) } else { @is_open = false }
+  }
+
+  <dialog.Dialog class="shelf" aria-label="Shelf" on.close={back_out()}>
     <div class="row">
       <h2>"Shelf"</h2>
       <small class="muted">"{@entries.size} of {most_benches}"</small>
@@ -109,36 +153,87 @@ view ShelfDialog() {
       <label>"Name" <input autocomplete="off" value={edit @typed}/></label>
       <button class="primary">"Save"</button>
     </form>
-    <p role="status"><span key={@times_said}>{@notice}</span></p>
+    <p id="shelf-notice" role="status"><span key={@times_said}>{@notice}</span></p>
     <div class="benches" role="group" aria-label="Saved benches" tabindex="-1">
       if @entries.is_empty() {
         <p class="empty">"Name this bench and save it, to open it again later."</p>
       }
       <ul class="list">
         for entry in @entries {
-          <li>
-            <Thumbnail text={entry.bench}/>
-            <b>{entry.name}</b>
-            <button aria-label="Open {entry.name}" on.click={open_bench(entry.id)}>"Open"</button>
-            <button
-              class="ghost"
-              aria-label="Delete {entry.name}"
-              on.click={delete(entry.id, entry.name)}
-            >
-              "Delete"
-            </button>
-          </li>
+          <Row
+            entry={entry}
+            on.open={open_bench(entry.id)}
+            on.rename={open_field(entry.id)}
+            on.delete={delete(entry.id, entry.name)}
+          >
+            if @renaming == entry.id {
+              <NameField
+                name={entry.name}
+                on.confirm={rename(entry, value)}
+                on.cancel={close_field(entry.id)}
+              />
+            }
+          </Row>
         }
       </ul>
     </div>
   </dialog.Dialog>
 }
 
-// The box is the chamber's, in millimeters.
-view Thumbnail(text: Str) {
-  live found = Bench.read(text)
+view Row(entry: Entry, children: view(), on.open, on.rename, on.delete) {
+  live found = Bench.read(entry.bench)
 
-  if @found is some(pictured) {
+  <li>
+    <Thumbnail found={@found}/>
+    <b>{entry.name}</b>
+    <div class="actions">
+      <button aria-label="Open {entry.name}" on.click={on.open()}>"Open"</button>
+      if @found is not none {
+        <button
+          id="rename-{entry.id}"
+          class="ghost"
+          aria-label="Rename {entry.name}"
+          on.click={on.rename()}
+        >
+          "Rename"
+        </button>
+      }
+      <button class="ghost" aria-label="Delete {entry.name}" on.click={on.delete()}>
+        "Delete"
+      </button>
+    </div>
+    children()
+  </li>
+}
+
+// The focus alone could leave most of the field, and its buttons, below the list's edge.
+fn go_to_field() {
+  Window.focus("new-name")
+  Window.scroll_into_view("name-field")
+}
+
+view NameField(name: Str, on.confirm: Text, on.cancel) {
+  var typed = Text(name)
+
+  <form id="name-field" on.submit={on.confirm(@typed)}>
+    <label>
+      <span>"New name"<span class="sr-only">" for {name}"</span></span>
+      <input
+        id="new-name"
+        autocomplete="off"
+        aria-describedby="shelf-notice"
+        value={edit @typed}
+        on.mount={element.select()}
+      />
+    </label>
+    <button class="primary">"Confirm"</button>
+    <button type="button" on.click={on.cancel()}>"Cancel"</button>
+  </form>
+}
+
+// The box is the chamber's, in millimeters.
+view Thumbnail(found: Bench?) {
+  if found is some(pictured) {
     (rig, foci) = (pictured.world.rig, pictured.world.foci)
     parts = [
       rig.speakers.size.with_noun("speaker", "speakers"),
