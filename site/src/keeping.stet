@@ -65,8 +65,8 @@ pub fn shelved_bench(id: Str) -> Bench? {
   Bench.read(Entry.read(id, try Storage.get(:unsent, shelf_key(id))).bench)
 }
 
-// `taken` has the name of the bench that's in the way.
-pub type Shelving = saved | taken(name: Text) | full | failed
+// `taken` has the bench that's in the way.
+pub type Shelving = saved | taken(Entry) | full | failed
 
 pub fn shelve(name: Str, wanted: Bench, may_replace: Bool) -> Shelving {
   // It writes once, under its own name, and unless it may replace, only where it has found nothing.
@@ -89,7 +89,7 @@ pub fn shelve(name: Str, wanted: Bench, may_replace: Bool) -> Shelving {
   entry = Entry(name, text, others)
   key = shelf_key(entry.id)
   if Storage.get(:unsent, key) is some(there) {
-    if not may_replace { return :taken(Entry.read(entry.id, there).name) }
+    if not may_replace { return :taken(Entry.read(entry.id, there)) }
   } else if others.size >= shelf.most_benches {
     return :full
   }

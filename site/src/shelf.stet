@@ -40,6 +40,12 @@ pub fn Entry.renamed(self, name: Str) -> Entry {
   Entry { ..self, id: id_of(name), name, first_id: @first_id else @id }
 }
 
+// Whether this bench is among `entries`, but only under another id.
+pub fn Entry.is_renamed_in(self, entries: [Entry]) -> Bool {
+  same = entries.filter(entry => entry.place() == @place())
+  not same.is_empty() and same.all(entry => entry.id != @id)
+}
+
 pub fn Entry.written(self) -> Text {
   claim Entry.read(@id, result).bench == @bench
   claim if @id == id_of(@name) { Entry.read(@id, result) == self }

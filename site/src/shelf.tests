@@ -36,3 +36,13 @@ test "an entry from before there was renaming still reads" {
   expect Entry.read("plate", `{"name":"Plate","number":7}` + "\na bench")
     == Entry { id: "plate", name: "Plate", number: 7, bench: "a bench" }
 }
+
+test "a bench counts as renamed only while it's there under another id alone" {
+  plate = Entry("Plate", "", [])
+  (dish, other) = (plate.renamed("Dish"), Entry("Other", "", [plate]))
+  expect plate.is_renamed_in([dish]) and plate.is_renamed_in([dish, other.renamed("Plate")])
+  expect not plate.is_renamed_in([other]) and not plate.is_renamed_in([plate.renamed("PLATE")])
+
+  // A crash in the middle of renaming leaves both, and either may be deleted.
+  expect not plate.is_renamed_in([plate, dish]) and not dish.is_renamed_in([plate, dish])
+}

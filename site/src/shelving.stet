@@ -56,10 +56,10 @@ view ShelfDialog() {
     // The chamber runs on while the question is asked, and another tab may change the shelf.
     wanted = session.bench()
     var outcome = keeping.shelve(name, wanted, may_replace: false)
-    if outcome is :taken(other) {
+    while outcome is :taken(other) {
       @notice = ""
       if not await dialog.confirm(
-        "Replace “{other}”?",
+        "Replace “{other.name}”?",
         detail: lost_for_good,
         accept: "Replace",
         is_destructive: true,
@@ -67,22 +67,25 @@ view ShelfDialog() {
         return
       }
 
-      outcome = keeping.shelve(name, wanted, may_replace: true)
+      // If that bench has been renamed meanwhile, the answer wasn't about one that has its name
+      // now.
+      may_replace = not other.is_renamed_in(keeping.shelved())
+      outcome = keeping.shelve(name, wanted, may_replace: may_replace)
     }
 
     match outcome {
       :saved => report("Saved “{name}”.")
       :full => report("The shelf is full. Delete a bench first.")
       :failed => report("Saving failed. The browser wouldn't keep that bench.")
-      :taken(_) => panic("a bench that may be replaced was in the way")
+      :taken(_) => panic("a bench was in the way, and nothing was asked")
     }
   }
 
-  action delete(id: Text, name: Text) {
+  action delete(entry: Entry) {
     skip if running
 
     if not await dialog.confirm(
-      "Delete “{name}”?",
+      "Delete “{entry.name}”?",
       detail: lost_for_good,
       accept: "Delete",
       is_destructive: true,
@@ -91,8 +94,10 @@ view ShelfDialog() {
     }
 
     report(
-      if keeping.unshelve(id) {
-        "Deleted “{name}”."
+      if entry.is_renamed_in(keeping.shelved()) {
+        "“{entry.name}” has been renamed in another tab, so it wasn't deleted."
+      } else if keeping.unshelve(entry.id) {
+        "Deleted “{entry.name}”."
       } else {
         "The browser wouldn't delete that bench."
       }
@@ -164,7 +169,7 @@ view ShelfDialog() {
             entry={entry}
             on.open={open_bench(entry.id)}
             on.rename={open_field(entry.id)}
-            on.delete={delete(entry.id, entry.name)}
+            on.delete={delete(entry)}
           >
             if @renaming == entry.id {
               <NameField

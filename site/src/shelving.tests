@@ -441,6 +441,29 @@ test "an open field keeps its text as the shelf changes, and goes for good with 
   }
 }
 
+test "an answer costs no bench if another tab has renamed the one that was asked about" {
+  set_time_limit(4m)
+  (asking, busy) = (open_tab("/"), open_tab("/"))
+  for name in ["A", "B"] { save(asking, name) }
+  (question, is_name_reused) = (each("Delete", "Replace"), each(false, true))
+  if question == "Delete" { asking.click("Delete A") } else { save(asking, "A") }
+  open_shelf(busy)
+  rename(busy, "A", "C")
+  if is_name_reused { rename(busy, "B", "A") }
+  before = names(busy)
+  answer(asking, question)
+  if question == "Delete" {
+    expect notice(asking) == "“A” has been renamed in another tab, so it wasn't deleted."
+    expect names(asking) == before
+  } else if is_name_reused {
+    expect asking.is_visible("Replace “A”?")
+    answer(asking, "Replace")
+    expect notice(asking) == "Saved “A”." and names(asking) == ["A", "C"]
+  } else {
+    expect notice(asking) == "Saved “A”." and names(asking) == ["A", "B", "C"]
+  }
+}
+
 test "renaming doesn't bring back a bench whose deletion this tab hasn't heard of" {
   tab = open_tab("/")
   save(tab, "A")
