@@ -102,6 +102,41 @@ pub type Renaming = renamed | taken(name: Text) | gone | failed
 
 // A new id means a new key. The old one goes last, so that no failure or crash can lose the bench.
 pub fn rename(id: Str, name: Str) -> Renaming {
+  spec from = "shelf/{id}"
+  spec to = "shelf/{shelf.id_of(name)}"
+
+  // It touches only this bench, and the new name only if it has found nothing there.
+  claim before Storage.set(area, key, _) {
+    area == :unsent and (key == from or (key == to and last Storage.get(area, to) returned none))
+  }
+
+  // It writes the bench that it found, renamed. shelf.stet claims what that reads back as.
+  claim before Storage.set(area, key, written) {
+    written is none
+      or (key == to
+        and last Storage.get(area, from) returned found
+        and written == found.map(text => Entry.read(id, text).renamed(name).written()))
+  }
+
+  // It never removes the only copy.
+  claim before Storage.set(area, key, written) {
+    written is not none
+      or (key == from
+        and from != to
+        and last Storage.set(area, to) returned true
+        and Storage.set(area, to, none) never called)
+      or (key == to and from != to and last Storage.set(area, from) returned false)
+  }
+
+  // It's refused only for these reasons, and otherwise the old name is free.
+  claim (result is :gone) == Storage.get(:unsent, from) returned none
+  claim (result is :taken(_)) == (from != to and Storage.get(:unsent, to) returned some(_))
+  claim (result is :failed) == Storage.set returned false
+  claim if result is :renamed {
+    Storage.set(:unsent, to) returned true
+      and (from == to or Storage.set(:unsent, from, none) returned true)
+  }
+
   (old_key, new_key) = (shelf_key(id), shelf_key(shelf.id_of(name)))
   text = Storage.get(:unsent, old_key) else return :gone
   entry = Entry.read(id, text).renamed(name)

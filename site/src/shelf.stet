@@ -35,7 +35,8 @@ pub fn Entry.new(name: Str, bench: Str, others: [Entry]) -> Entry {
 pub fn Entry.place(self) -> (Int, Text) { (@number, @first_id else @id) }
 
 pub fn Entry.renamed(self, name: Str) -> Entry {
-  claim result.name == name and result.bench == @bench and result.place() == @place()
+  claim result.id == id_of(name) and result.name == name
+  claim result.bench == @bench and result.place() == @place()
 
   Entry { ..self, id: id_of(name), name, first_id: @first_id else @id }
 }
@@ -65,5 +66,8 @@ pub fn Entry.read(id: Str, text: Str) -> Entry {
 }
 
 pub fn newest_first(entries: [Entry]) -> List<Entry> {
+  claim is_permutation(result, entries)
+  claim every k in 1..result.size { result[k].place() <= result[k - 1].place() }
+
   entries.sorted_by(entry => entry.place()).reversed()
 }

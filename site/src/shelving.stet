@@ -122,6 +122,8 @@ view ShelfDialog() {
   }
 
   fn rename(entry: Entry, wanted: Str) {
+    claim never uses Storage.set except [keeping.rename]
+
     name = shelf.name_from(wanted) else return refuse_name(bad_name_words)
     if name == entry.name { return close_field(entry.id) }
     match keeping.rename(entry.id, name) {
