@@ -464,6 +464,62 @@ test "an answer costs no bench if another tab has renamed the one that was asked
   }
 }
 
+fn delete(tab: BrowserTab, name: Str) {
+  tab.click("Delete {name}")
+  answer(tab, "Delete")
+}
+
+// Both have the shelf open, with the same three benches on it.
+fn open_two_tabs() -> (BrowserTab, BrowserTab) {
+  (first, second) = (open_tab("/"), open_tab("/"))
+  for tab in [first, second] { tab.click("Show") }
+  save_three(first)
+  open_shelf(second)
+  (first, second)
+}
+
+const swapped_words = "A different bench is now called “one”, so nothing was deleted."
+
+test "Delete leaves a bench that another tab has renamed into the place of the one asked about" {
+  set_time_limit(4m)
+  (asking, busy) = open_two_tabs()
+  asking.click("Delete one")
+  delete(busy, "one")
+  rename(busy, "try 2", "one")
+  answer(asking, "Delete")
+  wait(100ms)
+  for tab in [asking, busy] { expect names(tab) == ["three", "one"] }
+  expect notice(asking) == swapped_words and opens_as(asking, "one", "Ring", 42)
+
+  open_shelf(asking)
+  delete(asking, "one")
+  expect notice(asking) == "Deleted “one”." and names(asking) == ["three"]
+}
+
+test "Delete leaves a bench that another tab has saved over the one asked about" {
+  set_time_limit(4m)
+  (asking, busy) = open_two_tabs()
+  asking.click("Delete one")
+  open_saved(busy, "three")
+  save(busy, "one")
+  answer(busy, "Replace")
+  answer(asking, "Delete")
+  expect names(asking) == ["one", "three", "try 2"] and notice(asking) == swapped_words
+  expect opens_as(asking, "one", "Bowls", 42)
+}
+
+test "Replace asks again if a different bench now has the name" {
+  set_time_limit(4m)
+  (asking, busy) = open_two_tabs()
+  save(asking, "one")
+  delete(busy, "one")
+  rename(busy, "try 2", "one")
+  answer(asking, "Replace")
+  expect asking.is_visible("Replace “one”?")
+  answer(asking, "Cancel")
+  expect opens_as(asking, "one", "Ring", 42)
+}
+
 test "renaming doesn't bring back a bench whose deletion this tab hasn't heard of" {
   tab = open_tab("/")
   save(tab, "A")
