@@ -65,15 +65,23 @@ pub fn shelved_bench(id: Str) -> Bench? {
   Bench.read(Entry.read(id, try Storage.get(:unsent, shelf_key(id))).bench)
 }
 
+// Whether a name has no bench under it, or just the one that the tinkerer has agreed to lose.
+spec fn may_go(id: Str, found: Text?, agreed: Entry?) -> Bool {
+  text = found else return true
+  there = Entry.read(id, text)
+  agreed is some(asked) and there.bench == asked.bench and there.place() == asked.place()
+}
+
 // `taken` has the bench that's in the way.
 pub type Shelving = saved | taken(Entry) | full | failed
 
-pub fn shelve(name: Str, wanted: Bench, may_replace: Bool) -> Shelving {
-  // It writes once, under its own name, and unless it may replace, only where it has found nothing.
+pub fn shelve(name: Str, wanted: Bench, agreed: Entry?) -> Shelving {
+  // It writes once, under its own name, and over no bench but the one that was agreed to.
   claim Storage.set.calls.size <= 1
   claim before Storage.set(area, written, _) {
     written == "shelf/{shelf.id_of(name)}"
-      and (may_replace or last Storage.get(area, written) returned none)
+      and last Storage.get(area, written) returned found
+      and may_go(shelf.id_of(name), found, agreed)
   }
 
   // A new name needs room.
@@ -89,7 +97,7 @@ pub fn shelve(name: Str, wanted: Bench, may_replace: Bool) -> Shelving {
   entry = Entry(name, text, others)
   key = shelf_key(entry.id)
   if Storage.get(:unsent, key) is some(there) {
-    if not may_replace { return :taken(Entry.read(entry.id, there)) }
+    if agreed is none { return :taken(Entry.read(entry.id, there)) }
   } else if others.size >= shelf.most_benches {
     return :full
   }
@@ -155,8 +163,12 @@ pub fn rename(id: Str, name: Str) -> Renaming {
   :renamed
 }
 
-pub fn unshelve(id: Str) -> Bool {
-  claim before Storage.set(_, key, _) { key == "shelf/{id}" }
+pub fn unshelve(agreed: Entry) -> Bool {
+  claim before Storage.set(area, key, _) {
+    key == "shelf/{agreed.id}"
+      and last Storage.get(area, key) returned found
+      and may_go(agreed.id, found, agreed)
+  }
 
-  Storage.set(:unsent, shelf_key(id), none)
+  Storage.set(:unsent, shelf_key(agreed.id), none)
 }

@@ -55,7 +55,7 @@ view ShelfDialog() {
 
     // The chamber runs on while the question is asked, and another tab may change the shelf.
     wanted = session.bench()
-    var outcome = keeping.shelve(name, wanted, may_replace: false)
+    var outcome = keeping.shelve(name, wanted, agreed: none)
     while outcome is :taken(other) {
       @notice = ""
       if not await dialog.confirm(
@@ -69,8 +69,8 @@ view ShelfDialog() {
 
       // If that bench has been renamed meanwhile, the answer wasn't about one that has its name
       // now.
-      may_replace = not other.is_renamed_in(keeping.shelved())
-      outcome = keeping.shelve(name, wanted, may_replace: may_replace)
+      agreed: Entry? = if other.is_renamed_in(keeping.shelved()) { none } else { other }
+      outcome = keeping.shelve(name, wanted, agreed: agreed)
     }
 
     match outcome {
@@ -96,7 +96,7 @@ view ShelfDialog() {
     report(
       if entry.is_renamed_in(keeping.shelved()) {
         "“{entry.name}” has been renamed in another tab, so it wasn't deleted."
-      } else if keeping.unshelve(entry.id) {
+      } else if keeping.unshelve(entry) {
         "Deleted “{entry.name}”."
       } else {
         "The browser wouldn't delete that bench."
