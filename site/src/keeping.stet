@@ -96,8 +96,9 @@ pub fn shelve(name: Str, wanted: Bench, agreed: Entry?) -> Shelving {
   others = shelved()
   entry = Entry(name, text, others)
   key = shelf_key(entry.id)
-  if Storage.get(:unsent, key) is some(there) {
-    if agreed is none { return :taken(Entry.read(entry.id, there)) }
+  if Storage.get(:unsent, key) is some(found) {
+    there = Entry.read(entry.id, found)
+    if not (agreed is some(asked) and there.is_same_bench_as(asked)) { return :taken(there) }
   } else if others.size >= shelf.most_benches {
     return :full
   }
@@ -163,12 +164,27 @@ pub fn rename(id: Str, name: Str) -> Renaming {
   :renamed
 }
 
-pub fn unshelve(agreed: Entry) -> Bool {
+// `swapped` means that a different bench now has the name.
+pub type Unshelving = deleted | swapped | failed
+
+pub fn unshelve(agreed: Entry) -> Unshelving {
+  // It touches one name, and no bench but the one that was agreed to.
   claim before Storage.set(area, key, _) {
     key == "shelf/{agreed.id}"
       and last Storage.get(area, key) returned found
       and may_go(agreed.id, found, agreed)
   }
 
-  Storage.set(:unsent, shelf_key(agreed.id), none)
+  // It's refused only for these reasons.
+  claim (result is :swapped)
+    == (last Storage.get returned found and not may_go(agreed.id, found, agreed))
+  claim (result is :failed) == Storage.set returned false
+  claim (result is :deleted) == Storage.set(:unsent, _, none) returned true
+
+  key = shelf_key(agreed.id)
+  if Storage.get(:unsent, key) is some(found) {
+    if not Entry.read(agreed.id, found).is_same_bench_as(agreed) { return :swapped }
+  }
+
+  if Storage.set(:unsent, key, none) { :deleted } else { :failed }
 }

@@ -41,9 +41,15 @@ pub fn Entry.renamed(self, name: Str) -> Entry {
   Entry { ..self, id: id_of(name), name, first_id: @first_id else @id }
 }
 
+// A bench stays the same through renaming. Its place alone wouldn't tell, since the newest bench's
+// number is used again once it's deleted.
+pub fn Entry.is_same_bench_as(self, other: Entry) -> Bool {
+  @place() == other.place() and @bench == other.bench
+}
+
 // Whether this bench is among `entries`, but only under another id.
 pub fn Entry.is_renamed_in(self, entries: [Entry]) -> Bool {
-  same = entries.filter(entry => entry.place() == @place())
+  same = entries.filter(entry => entry.is_same_bench_as(self))
   not same.is_empty() and same.all(entry => entry.id != @id)
 }
 

@@ -67,10 +67,7 @@ view ShelfDialog() {
         return
       }
 
-      // If that bench has been renamed meanwhile, the answer wasn't about one that has its name
-      // now.
-      agreed: Entry? = if other.is_renamed_in(keeping.shelved()) { none } else { other }
-      outcome = keeping.shelve(name, wanted, agreed: agreed)
+      outcome = keeping.shelve(name, wanted, agreed: other)
     }
 
     match outcome {
@@ -93,15 +90,15 @@ view ShelfDialog() {
       return
     }
 
-    report(
-      if entry.is_renamed_in(keeping.shelved()) {
-        "“{entry.name}” has been renamed in another tab, so it wasn't deleted."
-      } else if keeping.unshelve(entry) {
-        "Deleted “{entry.name}”."
-      } else {
-        "The browser wouldn't delete that bench."
-      }
-    )
+    if entry.is_renamed_in(keeping.shelved()) {
+      return report("“{entry.name}” has been renamed in another tab, so it wasn't deleted.")
+    }
+
+    match keeping.unshelve(entry) {
+      :deleted => report("Deleted “{entry.name}”.")
+      :swapped => report("A different bench is now called “{entry.name}”, so nothing was deleted.")
+      :failed => report("The browser wouldn't delete that bench.")
+    }
   }
 
   fn open_field(id: Str) {

@@ -520,6 +520,34 @@ test "Replace asks again if a different bench now has the name" {
   expect opens_as(asking, "one", "Ring", 42)
 }
 
+// The new bench has the old one's name and number, so only its contents tell them apart.
+test "an answer leaves a bench that was saved after the newest, which it was about, was deleted" {
+  set_time_limit(4m)
+  (asking, busy) = (open_tab("/"), open_tab("/"))
+  choose_layout(busy, "Ring")
+  save(asking, "one")
+  question = each("Delete", "Replace")
+  if question == "Delete" { asking.click("Delete one") } else { save(asking, "one") }
+  open_shelf(busy)
+  delete(busy, "one")
+  save(busy, "one")
+  theirs = stored(busy, "one")
+  answer(asking, question)
+  expect stored(asking, "one") == theirs
+}
+
+test "an answer still covers its bench if another tab has only respelled its name" {
+  set_time_limit(4m)
+  (asking, busy) = (open_tab("/"), open_tab("/"))
+  save(asking, "one")
+  (question, left) = each(("Delete", 0), ("Replace", 1))
+  if question == "Delete" { asking.click("Delete one") } else { save(asking, "one") }
+  open_shelf(busy)
+  rename(busy, "one", "ONE")
+  answer(asking, question)
+  expect names(asking) == List.filled(left, "one") and asking.count(css("dialog.confirm")) == 0
+}
+
 test "renaming doesn't bring back a bench whose deletion this tab hasn't heard of" {
   tab = open_tab("/")
   save(tab, "A")
