@@ -67,6 +67,27 @@ test "a ladder that's set down on another joins it" {
   expect bench.world.foci.size == 2
 }
 
+test "a ladder joins the one that it's dragged onto, slowly or in a flick" {
+  var bench = Bench { world: World.stocked(:banks) }
+  bench.drag(:carry, vec2(-46, 0), vec2(-4, 0), each(120, 20, 3, 1))
+  bench.wait(120)
+  expect bench.middles().map(((x, y)) => (x.round(), y.round())) == [(-4, 0), (46, 0)]
+}
+
+test "a ladder that an echo holds back doesn't cost the one that it was dragged toward" {
+  var bench = Bench { world: World.stocked(:echo) }
+  is_third_made_first = each(false, true)
+  if is_third_made_first { bench.tap(:trap, vec2(-33, -13)) }
+  bench.drag(:carry, vec2(-24, 11), vec2(-24, -9), 60)
+  if not is_third_made_first { bench.tap(:trap, vec2(-33, -13)) }
+  bench.hand.choose_jar(:glass)
+  bench.drag(:pour, vec2(-33, -13), vec2(-33, -13), 17)
+  bench.tap(:carry, vec2(-24, 11))
+  bench.wait(240)
+  expect bench.world.foci.size == 3
+  expect (bench.world.beads.floating, bench.world.beads.poured) == (62, 62)
+}
+
 test "a stray bead gets a ladder of its own, and a press on thin air does nothing" {
   var bench = Bench { world: World(:banks) }
   bench.tap(:carry, vec2(23, 10))

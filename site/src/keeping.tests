@@ -82,6 +82,27 @@ test "a run of arrow keys is kept to its last key, and one Undo takes back all o
   expect kept_bench(tab).world.foci[2].goal is none
 }
 
+test "a click on a ladder that the keys sent against an echo costs no other, even after a reload" {
+  set_time_limit(8m)
+  tab = open_chamber()
+  choose_layout(tab, "Echo plate")
+  press_at(tab, -24, 11)
+  for _ in 0..20 {
+    tab.press("up")
+    wait(35ms)
+  }
+
+  tab.click("Trap")
+  press_at(tab, -33, -13)
+  tab.click("Pour glass")
+  drag(tab, (-33, -13), (-33, -13), 1, time: 275ms)
+  reload(tab)
+  press_at(tab, -24, 11)
+  expect kept_bench(tab).world.foci.size == 3
+  wait(4s)
+  expect tally(tab) == "62 floating + 0 fallen = 62 poured"
+}
+
 test "an errand is still under way on the next visit, unless it was left" {
   tab = open_tab("/")
   start_errand(tab, "The lift")
