@@ -237,6 +237,43 @@ test "where a ladder was once dragged makes no difference when a part is moved" 
   }
 }
 
+// The second bench never lets go, which shows where the ladder really ends up.
+test "however a ladder is dragged, it joins just those that it ends up within 12 mm of" (
+  has_echo: Bool,
+  carried: (Shift, Shift),
+  aside: (Shift, Shift),
+  haste: Shift,
+) {
+  set_time_limit(4m)
+  var let_go = Bench { world: World(if has_echo { :echo } else { :banks }) }
+  from = let_go.world.foci[0].at
+  to = from + vec2(F32(carried.0), F32(carried.1)) * 2
+  _ = let_go.world.add_focus(to + vec2(F32(aside.0), F32(aside.1)))
+  let_go.wait(1)
+  let_go.hand.press(edit let_go.world, from)
+  some(:row(held, _)) = let_go.hand.target(let_go.world) else panic("no row was picked up")
+  steps = haste.abs() + 1
+  for step in 1..=steps {
+    let_go.wait(1)
+    let_go.hand.move(edit let_go.world, from.mix(to, F32(step) / F32(steps)))
+  }
+
+  var holding = copy let_go
+  before = copy let_go.world.foci
+  let_go.hand.release(edit let_go.world)
+  holding.wait(120)
+  end = holding.world.foci[held].at
+  for index, other in before {
+    distance = (other.at - end).length()
+    if index != held and not distance.is_near(12, 0.1) {
+      expect let_go.world.foci.has(other) == (distance > 12)
+    }
+  }
+
+  let_go.wait(120)
+  expect let_go.world.foci.last() is some(set_down) and (set_down.at - end).length() < 0.1
+}
+
 fn five_ladders() -> Bench {
   var bench = Bench { world: World.stocked(:banks) }
   for x in [F32(-70), 70] { bench.tap(:trap, vec2(x, 0)) }

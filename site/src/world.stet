@@ -142,6 +142,17 @@ pub spec fn World.keeps_ladders_clear_of(self, place: Vec2, before: [Focus]) -> 
   }
 }
 
+// Whether each ladder but the one that was `set_down`, which is now the last, is still here, unless
+// that one is really within 12 mm of it.
+pub spec fn World.has_only_joined(self, set_down: Int, before: [Focus]) -> Bool {
+  @foci.last() is some(joiner)
+    and every k, ladder in before {
+      k == set_down
+        or (ladder.at - joiner.at).length() <= 12
+        or any kept in @foci { identical(kept, ladder) }
+    }
+}
+
 // Whether the parts, the timings, the ladders and the beads are all just as they are in another.
 pub spec fn World.looks_same_as(self, other: World) -> Bool {
   identical(@rig, other.rig) and identical(@foci, other.foci) and identical(@beads, other.beads)
@@ -154,6 +165,7 @@ pub fn World.merge_into(edit self, index: Int) {
   spec set_down = (old @foci)[index]
   claim @keeps_ladders_clear_of(set_down.goal else set_down.at, old @foci)
   claim identical(@foci.last(), some(set_down))
+  claim @has_only_joined(index, old @foci)
 
   kept = @foci.remove(index)
   @foci.retain(other => not would_fight(other.at, kept.goal else kept.at))
