@@ -169,8 +169,7 @@ pub fn Hand.move(edit self, edit world: World, at: Vec2) {
 pub fn Hand.release(edit self, edit world: World) {
   claim world.beads.are_same_as(old world.beads)
   claim if old @grip is :holding(:row(held, _), _) {
-    spec set_down = (old world.foci)[held]
-    world.keeps_ladders_clear_of(set_down.goal else set_down.at, old world.foci)
+    world.has_only_joined(held, old world.foci)
   } else {
     identical(world, old world)
   }

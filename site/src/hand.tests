@@ -74,6 +74,21 @@ test "a ladder joins the one that it's dragged onto, slowly or in a flick" {
   expect bench.middles().map(((x, y)) => (x.round(), y.round())) == [(-4, 0), (46, 0)]
 }
 
+test "a flick that's cut short has still brought its ladder up to the one that it cost" {
+  var bench = Bench { world: World(:banks) }
+  bench.drag(:carry, vec2(-46, 0), vec2(-4, 0), 1)
+  bench.drag(:carry, vec2(2.9, -44), vec2(2.9, -46), 1)
+  bench.wait(120)
+  expect bench.world.foci.size == 2 and 11 < bench.world.foci[1].at.length() <= 12
+}
+
+test "a ladder that's flicked past another leaves it" {
+  var bench = Bench { world: World(:banks) }
+  bench.drag(:carry, vec2(-46, 0), vec2(20, 0), each(1, 10, 30))
+  bench.wait(120)
+  expect bench.middles().map(((x, _)) => x.round()) == [0, 20, 46]
+}
+
 test "a ladder that an echo holds back doesn't cost the one that it was dragged toward" {
   var bench = Bench { world: World.stocked(:echo) }
   is_third_made_first = each(false, true)

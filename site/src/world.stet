@@ -24,6 +24,9 @@ pub const most_foci = 5
 // A focus closes this share of the way to its goal at each step, which smooths a pointer's jerks.
 const glide: F32 = 0.11
 
+// In steps. That's enough to cross the chamber, so a focus that's still short is being held back.
+const longest_glide = 120
+
 // A generator is kept as its numbers, since those can be proved to read back as they were written.
 type RngState = (u64, u64, u64, u64) where it != (0, 0, 0, 0)
 
@@ -160,16 +163,37 @@ pub spec fn World.looks_same_as(self, other: World) -> Bool {
 
 fn would_fight(one: Vec2, other: Vec2) -> Bool { (one - other).length() <= sound.wavelength }
 
-// The focus that was set down takes the place of any that it would only fight.
+// The focus that was set down takes the place of any that it would only fight where it ends up. If
+// it's not yet near them it skips ahead until it is, as anything might stop it on the way.
 pub fn World.merge_into(edit self, index: Int) {
   spec set_down = (old @foci)[index]
-  claim @keeps_ladders_clear_of(set_down.goal else set_down.at, old @foci)
-  claim identical(@foci.last(), some(set_down))
   claim @has_only_joined(index, old @foci)
+  claim if @foci.size == old @foci.size { identical(@foci.last(), some(set_down)) }
 
-  kept = @foci.remove(index)
-  @foci.retain(other => not would_fight(other.at, kept.goal else kept.at))
+  way = course(@foci.remove(index), @rig)
+  end = way[way.size - 1]
+  rivals = @foci.filter(other => would_fight(other.at, end.at))
+  kept = way.first_where(stage => rivals.all(other => would_fight(other.at, stage.at))) else end
+  @foci.retain(other => not (would_fight(other.at, end.at) and would_fight(other.at, kept.at)))
   @foci.push(kept)
+}
+
+// A focus as it is now, and after each step until it has gone as far as it can.
+fn course(focus: Focus, rig: Rig) -> List<Focus> {
+  var way: List<Focus> = [focus], ahead = copy focus
+  while ahead.goal is not none and way.size <= longest_glide {
+    glide_on(edit ahead)
+    fitting.fit(edit ahead, rig)
+    way.push(ahead)
+  }
+
+  way
+}
+
+fn glide_on(edit focus: Focus) {
+  goal = focus.goal else return
+  focus.at = focus.at.mix(goal, glide)
+  if (goal - focus.at).length() < 0.02 { focus.goal = none }
 }
 
 pub fn World.remove_focus(edit self, index: Int) {
@@ -191,9 +215,7 @@ pub fn World.step(edit self) {
   is_rearranged = @timed.0 != @rig
   for edit focus in @foci {
     if is_rearranged { focus.goal = none }
-    goal = focus.goal else continue
-    focus.at = focus.at.mix(goal, glide)
-    if (goal - focus.at).length() < 0.02 { focus.goal = none }
+    glide_on(edit focus)
   }
 
   if is_rearranged or @timed.1 != @foci { @retime() }
