@@ -201,6 +201,35 @@ test "an errand shows its hoop, is delivered by dragging, and leads to the next"
   expect tab.is_visible("Too much of the glass has fallen.")
 }
 
+test "the lift is delivered whole through a jump of the pointer, and on slow frames" {
+  set_time_limit(8m)
+  (speed, frame_rate, jump) =
+    each((20.0, 60, 3.0), (20.0, 60, 0.0), (35.0, 20, 0.0), (25.0, 16, 0.0))
+  tab = open_chamber()
+  tab.set_frame_rate(20)
+  viewer.start_errand(tab, "The lift")
+  viewer.drag(tab, (-24, 11), (16, 11), 40, time: 2s)
+  wait(2s)
+  tab.set_frame_rate(frame_rate)
+  point_at(tab, -30, 20)
+  tab.pointer_down()
+  var y = 20.0, frame = 0
+  while y > -5 {
+    frame += 1
+    y = max(
+      y - (if frame == frame_rate / 2 and jump > 0 { jump } else { speed / F64(frame_rate) }),
+      -5,
+    )
+    point_at(tab, -30, y)
+    wait(1s / frame_rate)
+  }
+
+  tab.pointer_up()
+  tab.set_frame_rate(20)
+  wait(2s)
+  expect viewer.tally(tab) == "28 floating + 0 fallen = 28 poured" and tab.is_visible("Delivered!")
+}
+
 test "the waves are squeezed on one side of a quiet line, and stretched on the other" {
   set_time_limit(8m)
   tab = open_chamber()
