@@ -6,11 +6,11 @@ import site
 import ./controls
 import ./keeping
 import ./keys
+import ./pace { Pace }
 import ./picture/picture
 import ./session
 import ./shelving
 import ./toolbar
-import ./world { steps_per_second }
 
 // Adding up the waves is most of a frame's work, and it's several times quicker as Wasm.
 const config = site.Config { wasm: ["site/src/motion", "site/src/traps"] }
@@ -47,18 +47,11 @@ task find_gpu {
 task play {
   run while @has_gpu == true and @screen is some(canvas)
 
-  var last_frame = await Window.next_frame(), steps_due = 0.25
+  var last_frame = await Window.next_frame(), pace = Pace()
   loop {
     now = await Window.next_frame()
-
-    // A hidden tab gets no frames, and a slow machine too few, so the catching up is limited.
-    steps_due = min(steps_due + (now - last_frame) / 1000 * steps_per_second, 3.25)
+    for _ in 0..pace.steps_after((now - last_frame) / 1000) { session.step() }
     last_frame = now
-    while steps_due >= 1 {
-      session.step()
-      steps_due -= 1
-    }
-
     graphics.resize_to_display(canvas)
     picture.draw(canvas)
   }
