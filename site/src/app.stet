@@ -50,8 +50,9 @@ task play {
   var last_frame = await Window.next_frame(), pace = Pace()
   loop {
     now = await Window.next_frame()
-    for _ in 0..pace.steps_after((now - last_frame) / 1000) { session.step() }
+    steps = pace.steps_after((now - last_frame) / 1000, session.world.rig)
     last_frame = now
+    for steps_left in reverse 1..=steps { session.step(steps_left) }
     graphics.resize_to_display(canvas)
     picture.draw(canvas)
   }

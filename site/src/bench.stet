@@ -8,7 +8,7 @@ import ./beads { Bead }
 import ./chamber { is_in_air }
 import ./errands { Attempt }
 import ./layouts { Layout }
-import ./rig { Rig }
+import ./rig { Reflector, Rig }
 import ./steering { Focus }
 import ./world { World, most_foci }
 
@@ -67,9 +67,11 @@ fn are_possible_parts(rig: Rig, foci: [Focus]) -> Bool {
     and foci.size <= most_foci
     and foci.all(is_possible_focus)
     and rig.speakers.all(speaker => is_in_air(speaker.at) and is_direction(speaker.facing))
-    and rig.reflectors.all(
-      plate => is_in_air(plate.from) and is_in_air(plate.to) and plate.length() > 1
-    )
+    and rig.reflectors.all(plate => is_possible_plate(plate) and is_possible_plate(plate.arrived()))
+}
+
+fn is_possible_plate(plate: Reflector) -> Bool {
+  is_in_air(plate.from) and is_in_air(plate.to) and plate.length() > 1
 }
 
 fn is_possible_focus(focus: Focus) -> Bool {

@@ -45,6 +45,19 @@ test "a bench that's read back in the middle of a flick goes on just as the orig
   expect original.world.beads.fallen > 0 and opened == original
 }
 
+test "a bench that's read back as its plate glides goes on just as the original does" {
+  var original = Bench { layout: :echo, world: World.stocked(:echo) }
+  arranging.slide(edit original.world.rig.reflectors[0], vec2(0, 15))
+  original.world.step()
+  var opened = read_back(original)
+  for _ in 0..30 {
+    original.world.step()
+    opened.world.step()
+  }
+
+  expect opened == original and opened.world.rig.reflectors[0].center() == vec2(0, 15)
+}
+
 test "the fullest bench reads back, and still does once beads have drained" {
   set_time_limit(2m)
   var full = fullest_bench()
@@ -131,6 +144,7 @@ test "a damaged bench isn't read" {
     (`"facing":{"x":0`, `"facing":{"x":9`),
     (`"to":{"x":-30`, `"to":{"x":-60`),
     (`"to":{"x":-30`, `"to":{"x":300`),
+    (`"y":-20}}]`, `"y":-20},"goal":{"from":{"x":-60,"y":-20},"to":{"x":300,"y":-20}}}]`),
     (`"x":0.33`, `"x":330`),
     (`"x":0.6`, `"x":0`),
     (`"goal":{"x":3`, `"goal":{"x":3e30`),

@@ -99,11 +99,11 @@ fn take_hold(edit world: World, at: Vec2) -> Grip {
     :stray(place) => hold_new_ladder(edit world, place, place - at)
     :dial(index) => :holding(target, world.rig.speakers[index].at - at)
     :horn(_) => :holding(target, Vec2.zero())
-    :plate(index) => :holding(target, world.rig.reflectors[index].center() - at)
+    :plate(index) => :holding(target, world.rig.reflectors[index].arrived().center() - at)
     :plate_end(index) => {
       edit reflector = world.rig.reflectors[index]
       reflector = reflector.ending_near(at)
-      :holding(target, reflector.to - at)
+      :holding(target, reflector.arrived().to - at)
     }
   }
 }

@@ -164,6 +164,20 @@ test "a reflector is drawn, stretched by either end, slid as far as the wall and
   expect bench.world.rig.reflectors.is_empty()
 }
 
+test "a plate that's picked up again as it glides goes on from where it was let go" {
+  var bench = Bench { world: World(:empty) }
+  bench.drag(:reflector, vec2(-20, 10), vec2(20, 10), 1)
+  bench.drag(:carry, vec2(0, 10), vec2(0, 5), 1)
+  y = bench.world.rig.reflectors[0].from.y
+  expect y > 9
+  (x, ends) = each((0.0, (3.0, 3.0)), (-20.0, (3.0, 5.0)), (20.0, (5.0, 3.0)))
+  bench.drag(:carry, vec2(F32(x), y), vec2(F32(x), y - 2), 1)
+  bench.wait(15)
+  plate = bench.world.rig.reflectors[0].ending_near(vec2(20, 0))
+  expect (plate.from - vec2(-20, F32(ends.0))).length() < 0.001
+  expect (plate.to - vec2(20, F32(ends.1))).length() < 0.001
+}
+
 test "sweeping away one bank drops every bead, and leaves no trap marked" {
   var bench = Bench { world: World.stocked(:banks) }
   bench.drag(:remove, vec2(-85, 44), vec2(85, 44), 60)

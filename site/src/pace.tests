@@ -9,7 +9,7 @@ import ./world { World }
 type Stage { world: World, hand: Hand = Hand(), pace: Pace = Pace() }
 
 fn Stage.frame(edit self, seconds: F64) {
-  for _ in 0..@pace.steps_after(seconds) { @world.step() }
+  for left in reverse 1..=@pace.steps_after(seconds, @world.rig) { @world.step(steps_left: left) }
 }
 
 fn Stage.rest(edit self, seconds: Int) {
@@ -44,6 +44,14 @@ fn loaded_plate(kind: Material) -> Stage {
   stage
 }
 
+// For the rows of "The lift", once its plate has been raised by 25 mm.
+fn Stage.expect_rows_lifted(edit self) {
+  @rest(1)
+  expect @world.beads.floating == 28
+  expect @world.beads.all.count(bead => bead.material == :glass and bead.at.y < -12) == 4
+  expect @world.rig.reflectors[0].center().y.is_near(-5, 0.001)
+}
+
 test "a gentle drag lifts the beads that float over a plate, whatever the frames" (
   speed: Gentle,
   first: Frame,
@@ -53,10 +61,7 @@ test "a gentle drag lifts the beads that float over a plate, whatever the frames
   var stage = Stage { world: Errand.lift.set_up() }
   stage.rest(1)
   stage.raise(vec2(30, 20), 25, speed, [first] + later)
-  stage.rest(1)
-  expect stage.world.beads.floating == 28
-  expect stage.world.beads.all.count(bead => bead.material == :glass and bead.at.y < -12) == 4
-  expect stage.world.rig.reflectors[0].center().y.is_near(-5, 0.001)
+  stage.expect_rows_lifted()
 }
 
 test "a gentle drag of a plate or of its end lifts the beads that lie on it, whatever the frames" (
@@ -74,4 +79,45 @@ test "a gentle drag of a plate or of its end lifts the beads that lie on it, wha
   plate = stage.world.rig.reflectors[0]
   expect plate.to.y.is_near(20 - height, 0.001)
   expect stage.world.beads.all.all(bead => (bead.at - plate.nearest_point(bead.at)).y < -1.5)
+}
+
+// A plate that went by fits and starts through these frames would shake a bead out of the glass
+// row.
+test "a lift through long and short frames by turns doesn't shake the rows" {
+  var stage = Stage { world: Errand.lift.set_up() }
+  stage.rest(1)
+  if each(false, true) {
+    stage.raise(vec2(30, 20), 25, 34, [60, 21, 15, 10, 9, 13, 14, 116, 120])
+  } else {
+    stage.raise(vec2(30, 20), 25, 10, [8, 9, 10, 10, 26, 8, 144, 10, 12, 10, 22, 26, 147])
+  }
+
+  stage.expect_rows_lifted()
+}
+
+test "a plate keeps close to the pointer at any speed, and ends where it's let go" {
+  (speed, frame_rate) = (each(10, 35, 60, 200, 900), each(10, 16, 60, 144))
+  var stage = loaded_plate(:foam)
+  stage.hand.press(edit stage.world, vec2(0, 20))
+  var y: F32 = 20
+  while y > -30 {
+    y = max(y - F32(speed) / F32(frame_rate), -30)
+    stage.hand.move(edit stage.world, vec2(0, y))
+    stage.frame(1 / F64(frame_rate))
+    expect stage.world.rig.reflectors[0].from.y - y < (if speed <= 35 { 1 } else { 6.01 })
+  }
+
+  stage.hand.release(edit stage.world)
+  for _ in 0..12 { stage.frame(1.0 / 60) }
+  plate = stage.world.rig.reflectors[0]
+  expect plate.goal is none and (plate.center() - vec2(0, -30)).length() < 0.001
+}
+
+test "a slow frame gets three steps, unless a plate that isn't hurried needs more" {
+  (jump, steps) = each((0.0, 3), (0.9, 3), (1.5, 5), (5.5, 9), (8.0, 3), (30.0, 3))
+  var stage = loaded_plate(:foam)
+  stage.hand.press(edit stage.world, vec2(0, 20))
+  stage.hand.move(edit stage.world, vec2(0, 20 - F32(jump)))
+  expect stage.pace.steps_after(each(0.15, 60.0), stage.world.rig) == steps
+  expect stage.pace.steps_after(1.0 / 60, stage.world.rig) == 1
 }

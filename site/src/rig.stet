@@ -12,8 +12,10 @@ pub const plate_radius: F32 = 0.7
 // `facing` is 1.0 long.
 pub data Speaker { at: Vec2, facing: Vec2, step: Step = 0 }
 
-// A flat plate, which echoes from both faces. Its ends are never at the same place.
-pub data Reflector { from: Vec2, to: Vec2 }
+// A flat plate, which echoes from both faces. Its ends are never at the same place. `goal` is
+// where they're gliding to.
+pub data Reflector { from: Vec2, to: Vec2, goal: Ends? = none }
+pub data Ends { from: Vec2, to: Vec2 }
 
 pub data Rig { speakers: List<Speaker> = [], reflectors: List<Reflector> = [] }
 
@@ -27,10 +29,15 @@ pub fn Reflector.nearest_point(self, at: Vec2) -> Vec2 {
   @from + @along() * clamp((at - @from).dot(@along()), 0, @length())
 }
 
+// The same plate, once it has got to its goal.
+pub fn Reflector.arrived(self) -> Reflector {
+  if @goal is some(ends) { Reflector { from: ends.from, to: ends.to } } else { self }
+}
+
 // The same plate, with `to` as the end that's nearer to a place.
 pub fn Reflector.ending_near(self, at: Vec2) -> Reflector {
   if (@from - at).length() < (@to - at).length() {
-    Reflector { from: @to, to: @from }
+    Reflector { from: @to, to: @from, goal: @goal.map(ends => Ends { from: ends.to, to: ends.from }) }
   } else {
     self
   }

@@ -107,11 +107,14 @@ fn bring_back(wanted: Bench) {
   keep()
 }
 
-pub fn step() {
+// `steps_left` is for this frame.
+pub fn step(steps_left: Int) {
   @wave_share = shading.saturate(@wave_share + (if @shows_waves { 0.06 } else { -0.06 }))
   @hand.step(edit @world)
   if edit @show is some(running) { running.step(edit @world) }
-  @world.step()
+
+  // A bench that's left alone has to go on the same way, whatever the frames.
+  @world.step(steps_left: if @hand.is_holding() { steps_left } else { 1 })
   if edit @attempt is some(trying) {
     trying.step(@world)
     if trying.is_done() and @errands_done.add(trying.errand) {

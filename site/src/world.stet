@@ -3,6 +3,7 @@ import json { Json }
 import math { tau }
 import random
 import shading { Vec2, vec2 }
+import ./arranging
 import ./beads { Beads, capacity }
 import ./chamber
 import ./fitting
@@ -207,8 +208,10 @@ pub fn World.rotate_foci(edit self) {
   if @foci.pop() is some(focus) { @foci.insert(0, focus) }
 }
 
-pub fn World.step(edit self) {
+// `steps_left` counts this step and the others that come before the pointer can move again.
+pub fn World.step(edit self, steps_left: Int = 1) {
   @phase = (@phase + tau * 0.6 * step_seconds).floor_mod(tau)
+  for edit reflector in @rig.reflectors { arranging.glide(edit reflector, steps_left) }
 
   // An echo can hold a focus short of its goal for good. The goal goes when the parts are moved, or
   // it would pull the focus off its row.
