@@ -134,6 +134,24 @@ test "beads that are poured outside the sound are seen to fall, and are counted"
   expect viewer.is_wood(color_at(tab, -30, 38))
 }
 
+test "beads that are jammed between three plates are counted as fallen" {
+  set_time_limit(8m)
+  tab = open_chamber()
+  tab.set_frame_rate(20)
+  choose_layout(tab, "Empty bench")
+  tab.click("Reflector")
+  viewer.drag(tab, (4, 18), (2, -20), 10)
+  viewer.drag(tab, (0, -24), (0, 20), 10)
+  viewer.drag(tab, (20, 16), (-8, -18), 10)
+  tab.click("Pour foam")
+  viewer.drag(tab, (1, -12), (1, -12), 1, time: 1500ms)
+  wait(10s)
+  for _ in 0..10 {
+    wait(50ms)
+    expect viewer.tally(tab) == "0 floating + 31 fallen = 31 poured"
+  }
+}
+
 test "speakers that are drawn on the empty bench show there, and sound ahead of them" {
   set_time_limit(8m)
   tab = open_chamber()

@@ -149,12 +149,11 @@ pub spec fn World.keeps_ladders_clear_of(self, place: Vec2, before: [Focus]) -> 
 // Whether each ladder but the one that was `set_down`, which is now the last, is still here, unless
 // that one is really within 12 mm of it.
 pub spec fn World.has_only_joined(self, set_down: Int, before: [Focus]) -> Bool {
-  @foci.last() is some(joiner)
-    and every k, ladder in before {
-      k == set_down
-        or (ladder.at - joiner.at).length() <= 12
-        or any kept in @foci { identical(kept, ladder) }
-    }
+  @foci.last() is some(joiner) and every k, ladder in before {
+    k == set_down
+      or (ladder.at - joiner.at).length() <= 12
+      or any kept in @foci { identical(kept, ladder) }
+  }
 }
 
 // Whether the parts, the timings, the ladders and the beads are all just as they are in another.

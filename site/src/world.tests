@@ -152,6 +152,32 @@ test "in silence, beads that are at rest have fallen, and those in free fall hav
   expect stage.beads.all.all(bead => not bead.is_fallen or bead.at.y > chamber.tray_top)
 }
 
+// Draws plates in one of the six orders that three have.
+fn World.draw_in_order(edit self, take plates: List<Reflector>, order: Int) {
+  @rig.reflectors.push(plates.remove(order / 2))
+  @rig.reflectors.push(plates.remove(order % 2))
+  @rig.reflectors.append(plates)
+}
+
+test "in silence, beads that are jammed between two close plates above a third have fallen" {
+  set_time_limit(2m)
+  var stage = World(:empty)
+  plates: List<Reflector> = [
+    Reflector { from: vec2(4, 18), to: vec2(2, -20) },
+    Reflector { from: vec2(0, -24), to: vec2(0, 20) },
+    Reflector { from: vec2(20, 16), to: vec2(-8, -18) },
+  ]
+  stage.draw_in_order(plates, each(0..6))
+  (kind, count) = (each(Material.foam, :glass), each(1, 31))
+  for _ in 0..count {
+    stage.pour(kind, vec2(1, -12))
+    for _ in 0..3 { stage.step() }
+  }
+
+  stage.run(10)
+  stage.expect_steady(0, count)
+}
+
 // Watches every frame of some seconds, with no sound that could hold a bead. One that's tossed up
 // is slow for one frame at most, so one that's slow for two is at rest.
 fn World.expect_resting_beads_fallen(edit self, seconds: Int) {
