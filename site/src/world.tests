@@ -1,3 +1,4 @@
+import ./beads { Bead }
 import ./errands { Errand }
 import ./rig { Reflector, Speaker }
 
@@ -176,6 +177,46 @@ test "in silence, beads that are jammed between two close plates above a third h
 
   stage.run(10)
   stage.expect_steady(0, count)
+}
+
+type Order = Int where 0 <= it < 6
+
+// Two plates make a slot, which may be narrower than a bead and lean any way, and a third crosses
+// it. A bead that stays put may still be rattling from side to side, so this goes by places alone.
+test "in silence, a bead that stays put among three crossed plates has fallen on every frame" (
+  width: Hundredths,
+  leans: (Hundredths, Hundredths),
+  slope: Hundredths,
+  order: Order,
+  first: Material,
+  handful: Handful,
+) {
+  set_time_limit(4m)
+  var stage = World(:empty)
+  side = vec2(1.3 + scaled(width, 1), 0)
+  plates: List<Reflector> = [
+    (-side, vec2(scaled(leans.0, 4), 20)),
+    (side, vec2(scaled(leans.0, 4) + scaled(leans.1, 3), 20)),
+    (vec2(0, 3), vec2(10, scaled(slope, 30))),
+  ].map(((center, half)) => Reflector { from: center - half, to: center + half })
+  stage.draw_in_order(plates, order)
+  for kind in [first] + handful {
+    stage.pour(kind, vec2(0, -2))
+    for _ in 0..3 { stage.step() }
+  }
+
+  stage.run(4)
+  var seen = List<List<Bead>>()
+  for _ in 0..steps_per_second {
+    stage.step()
+    seen.push(stage.beads.all)
+  }
+
+  for index, bead in stage.beads.all {
+    if seen.all(beads => (beads[index].at - bead.at).length() < 0.3) {
+      expect seen.all(beads => beads[index].is_fallen)
+    }
+  }
 }
 
 // Watches every frame of some seconds, with no sound that could hold a bead. One that's tossed up
