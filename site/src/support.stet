@@ -164,10 +164,14 @@ fn find_contacts(
 }
 
 fn solid_contacts(at: Vec2, reflectors: [Reflector]) -> List<Contact> {
+  offsets = reflectors.map(reflector => at - reflector.nearest_point(at))
+
+  // A wedge stops a bead by the sum of its two gaps. So one that's squeezed into some plates is held
+  // as far off another, which bears it all the same.
+  squeeze = offsets.sum(away => max(bead_radius + plate_radius - away.length(), 0))
   var contacts = List<Contact>()
-  for reflector in reflectors {
-    away = at - reflector.nearest_point(at)
-    if away.length() < bead_radius + plate_radius + touching {
+  for away in offsets {
+    if away.length() < bead_radius + plate_radius + touching + squeeze {
       contacts.push(Contact { normal: away.normalize_or_zero() })
     }
   }

@@ -29,6 +29,13 @@ test "two beads that jam side by side between steep plates have fallen" {
   expect arch.all(bead => bead.is_fallen and bead.at.y < 3 and bead.velocity.length() < 0.1)
 }
 
+test "a bead that's squeezed in a slot is on its way down until a plate below stops it" {
+  slot = [F32(-1.3), 1.3].map(x => plate(vec2(x, -20), vec2(x, 20)))
+  bench = Rig { reflectors: slot + [plate(vec2(-10, 10), vec2(10, 10))] }
+  sliding = after(10, [still(:foam, vec2(0, -10))], bench)
+  expect not sliding[0].is_fallen and after(120, sliding, bench)[0].is_fallen
+}
+
 test "a bead that hangs in a trap floats, though it brushes the tip of a plate below it" {
   var bench = World(:banks).rig
   bench.reflectors.push(plate(vec2(0, 1.62), vec2(0, 30)))
