@@ -113,6 +113,53 @@ test "each choice is one change, but stopping the show and picking a ladder are 
   expect count_undos(tab) == 5 and layout_name(tab) == "Two banks" and is_on(tab, "Waves")
 }
 
+fn hold(tab: BrowserTab, key: Str, repeats: Int) {
+  tab.key_down(key)
+  for _ in 0..repeats { tab.key_repeat(key) }
+  tab.key_up(key)
+}
+
+test "holding P starts the show once, and leaves the earlier changes to Undo" {
+  set_time_limit(4m)
+  tab = open_still()
+  for label in ["Ring", "Bowls"] { choose_layout(tab, label) }
+  tab.key_down("p")
+  for _ in 0..110 {
+    tab.key_repeat("p")
+    expect is_on(tab, "Show")
+  }
+
+  tab.key_up("p")
+  for label in ["Bowls", "Ring", "Two banks"] {
+    tab.click("Undo")
+    expect layout_name(tab) == label and not is_on(tab, "Show")
+  }
+}
+
+test "holding W leaves Waves on, until it's pressed afresh" {
+  tab = open_still()
+  hold(tab, "w", 5)
+  expect is_on(tab, "Waves")
+  hold(tab, "w", 5)
+  expect not is_on(tab, "Waves")
+}
+
+test "a held arrow key repeats as one change, and held Undo and Redo repeat too" {
+  set_time_limit(4m)
+  tab = open_still()
+  hold(tab, "right", 9)
+  kept = bench.Bench.read(tab.stored(:local, "bench") else "") else panic("nothing was kept")
+  expect kept.world.foci[2].goal?.x == 56 and count_undos(tab) == 1
+
+  for label in ["Ring", "Bowls", "Echo plate"] { choose_layout(tab, label) }
+  tab.key_down("ctrl")
+  hold(tab, "z", 2)
+  expect layout_name(tab) == "Two banks"
+  tab.key_down("shift")
+  hold(tab, "z", 1)
+  expect layout_name(tab) == "Bowls"
+}
+
 test "an arrow key with no ladder to move isn't a change" {
   set_time_limit(4m)
   tab = open_still()
