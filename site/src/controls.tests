@@ -144,6 +144,22 @@ test "holding W leaves Waves on, until it's pressed afresh" {
   expect not is_on(tab, "Waves")
 }
 
+// Holds a key during an errand, and tells which buttons are then on and how many changes there
+// were.
+fn after_holding(key: Str, repeats: Int) -> (List<Text>, Int) {
+  tab = open_tab("/", browser: "{repeats} repeats")
+  start_errand(tab, "The lift")
+  hold(tab, key, repeats)
+  if tab.count(css("dialog")) > 0 { tab.click("Close") }
+  (tab.texts(css("[aria-pressed=true]")), count_undos(tab))
+}
+
+test "no held shortcut flips a button or fills Undo any more than one press does" {
+  set_time_limit(4m)
+  key = each(keys.commands.map(command => Text(command.keys)).filter(name => not name.has('+')))
+  expect after_holding(key, 3) == after_holding(key, 0)
+}
+
 test "a held arrow key repeats as one change, and held Undo and Redo repeat too" {
   set_time_limit(4m)
   tab = open_still()

@@ -9,7 +9,7 @@ import ./session
 import ./shelf { most_benches }
 import ./timing { steps_per_cycle }
 
-type Action =
+pub type Action =
   | tool(Tool)
   | jar(Material)
   | nudge(x: Int, y: Int)
@@ -20,7 +20,7 @@ type Action =
   | redo
   | help
 
-const commands: List<Command<Action>> = [
+pub const commands: List<Command<Action>> = [
   Command { id: :tool(:carry), label: "Carry", keys: "c" },
   Command { id: :jar(:foam), label: "Pour foam", keys: "1" },
   Command { id: :jar(:wood), label: "Pour wood", keys: "2" },
