@@ -51,6 +51,9 @@ pub fn open_help() {
 
 pub fn press(event: KeyEvent) {
   chosen = @listener.press(event, commands) else return
+
+  // These switch something on and off, so a held key would make it flicker.
+  if event.repeat and chosen is :show | :waves { return }
   match chosen {
     :tool(tool) => session.choose_tool(tool)
     :jar(kind) => session.choose_jar(kind)
