@@ -234,10 +234,8 @@ test "the lift is delivered whole through a jump of the pointer, and on slow fra
   var y = 20.0, frame = 0
   while y > -5 {
     frame += 1
-    y = max(
-      y - (if frame == frame_rate / 2 and jump > 0 { jump } else { speed / F64(frame_rate) }),
-      -5,
-    )
+    rise = if frame == frame_rate / 2 and jump > 0 { jump } else { speed / F64(frame_rate) }
+    y = max(y - rise, -5)
     point_at(tab, -30, y)
     wait(1s / frame_rate)
   }

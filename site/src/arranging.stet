@@ -99,7 +99,8 @@ fn close_in(edit reflector: Reflector, left: F32) {
     reflector = goal
   } else {
     share = 1 - left / lag(reflector)
-    (reflector.from, reflector.to) = (reflector.from.mix(goal.from, share), reflector.to.mix(goal.to, share))
+    reflector.from = reflector.from.mix(goal.from, share)
+    reflector.to = reflector.to.mix(goal.to, share)
   }
 }
 

@@ -95,6 +95,18 @@ test "a lift through long and short frames by turns doesn't shake the rows" {
   stage.expect_rows_lifted()
 }
 
+test "the limits that README.md gives hold for floating and for lying beads" {
+  (speed, frames): (Int, List<Int>) =
+    each((40, [17, 17, 16]), (35, [150, 17, 17]), (20, [280, 17, 17]))
+  var floating = Stage { world: Errand.lift.set_up() }, lying = loaded_plate(:glass)
+  floating.rest(1)
+  floating.raise(vec2(30, 20), 25, speed, frames)
+  floating.expect_rows_lifted()
+  lying.raise(vec2(0, 20), 60, speed, frames)
+  lying.rest(1)
+  expect lying.world.beads.all.all(bead => bead.at.y < -41.5)
+}
+
 test "a plate keeps close to the pointer at any speed, and ends where it's let go" {
   (speed, frame_rate) = (each(10, 35, 60, 200, 900), each(10, 16, 60, 144))
   var stage = loaded_plate(:foam)

@@ -37,7 +37,8 @@ pub fn Reflector.arrived(self) -> Reflector {
 // The same plate, with `to` as the end that's nearer to a place.
 pub fn Reflector.ending_near(self, at: Vec2) -> Reflector {
   if (@from - at).length() < (@to - at).length() {
-    Reflector { from: @to, to: @from, goal: @goal.map(ends => Ends { from: ends.to, to: ends.from }) }
+    goal = @goal.map(ends => Ends { from: ends.to, to: ends.from })
+    Reflector { from: @to, to: @from, goal }
   } else {
     self
   }

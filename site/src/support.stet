@@ -166,8 +166,8 @@ fn find_contacts(
 fn solid_contacts(at: Vec2, reflectors: [Reflector]) -> List<Contact> {
   offsets = reflectors.map(reflector => at - reflector.nearest_point(at))
 
-  // A wedge stops a bead by the sum of its two gaps. So one that's squeezed into some plates is held
-  // as far off another, which bears it all the same.
+  // A wedge stops a bead by the sum of its two gaps. So one that's squeezed into some plates is
+  // held as far off another, which bears it all the same.
   squeeze = offsets.sum(away => max(bead_radius + plate_radius - away.length(), 0))
   var contacts = List<Contact>()
   for away in offsets {
