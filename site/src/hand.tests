@@ -178,6 +178,15 @@ test "a plate that's picked up again as it glides goes on from where it was let 
   expect (plate.to - vec2(20, F32(ends.1))).length() < 0.001
 }
 
+test "a ladder that's sent somewhere while a plate is still gliding gets there" {
+  var bench = Bench { world: World(:banks) }
+  bench.drag(:reflector, vec2(-60, -20), vec2(-30, -20), 1)
+  expect bench.world.rig.reflectors[0].goal is not none
+  bench.drag(:carry, vec2(46, 0), vec2(70, 20), 1)
+  bench.wait(120)
+  expect (bench.world.foci[2].at - vec2(70, 20)).length() < 0.1
+}
+
 test "sweeping away one bank drops every bead, and leaves no trap marked" {
   var bench = Bench { world: World.stocked(:banks) }
   bench.drag(:remove, vec2(-85, 44), vec2(85, 44), 60)

@@ -34,6 +34,10 @@ pub fn Reflector.arrived(self) -> Reflector {
   if @goal is some(ends) { Reflector { from: ends.from, to: ends.to } } else { self }
 }
 
+pub fn Rig.arrived(self) -> Rig {
+  Rig { ..self, reflectors: @reflectors.map(plate => plate.arrived()) }
+}
+
 // The same plate, with `to` as the end that's nearer to a place.
 pub fn Reflector.ending_near(self, at: Vec2) -> Reflector {
   if (@from - at).length() < (@to - at).length() {

@@ -213,14 +213,14 @@ pub fn World.step(edit self, steps_left: Int = 1) {
   for edit reflector in @rig.reflectors { arranging.glide(edit reflector, steps_left) }
 
   // An echo can hold a focus short of its goal for good. The goal goes when the parts are moved, or
-  // it would pull the focus off its row.
-  is_rearranged = @timed.0 != @rig
+  // it would pull the focus off its row. A plate that's only finishing its glide doesn't count.
+  is_rearranged = @timed.0.arrived() != @rig.arrived()
   for edit focus in @foci {
     if is_rearranged { focus.goal = none }
     glide_on(edit focus)
   }
 
-  if is_rearranged or @timed.1 != @foci { @retime() }
+  if @timed.0 != @rig or @timed.1 != @foci { @retime() }
   motion.step(edit @beads, @rig, step_seconds)
 }
 
