@@ -36,6 +36,9 @@ test "a bench that's saved as its beads fall goes on just as the original did" {
   tab = viewer.open_chamber()
   tab.click("Reflector")
   drag(tab, (-60, -20), (-30, -20), 1)
+
+  // The first frame after a new plate drops every ladder's goal, and would undo the flick.
+  wait(35ms)
   tab.click("Carry")
   drag(tab, (46, 0), (70, 20), 1, time: 200ms)
   save(tab, " Plate ")
