@@ -1,19 +1,13 @@
 // Undo and Redo. A tab with no GPU keeps still, which makes its test quick.
 import test_tabs { BrowserTab, css, open_tab, wait }
-import ./bench
 import ./viewer {
-  choose_layout, drag, is_on, layout_name, open_chamber, point_at, press_at, start_errand, tally,
+  choose_layout, drag, is_on, kept_bench, layout_name, open_chamber, open_still, point_at, press_at,
+  start_errand, tally,
 }
 
 with test_tabs
 
 const all_afloat = "126 floating + 0 fallen = 126 poured"
-
-fn open_still() -> BrowserTab {
-  tab = open_tab("/")
-  tab.click("Show")
-  tab
-}
 
 // Goes back as far as Undo will.
 fn count_undos(tab: BrowserTab) -> Int {
@@ -84,6 +78,17 @@ test "Undo puts an errand back under way, and leaves its tick" {
   tab.click("Undo")
   expect layout_name(tab) == "Two banks" and tally(tab) == all_afloat
   expect tab.is_enabled("Pour wood") and tab.is_disabled("Undo")
+}
+
+test "Show ends an errand and keeps its chamber, and Undo brings the errand back" {
+  tab = open_still()
+  start_errand(tab, "The lift")
+  tab.click("Show")
+  expect is_on(tab, "Show") and not tab.is_visible("Free play") and tab.is_enabled("Pour wood")
+  expect layout_name(tab) == "Echo plate" and tally(tab).ends_with("= 28 poured")
+  tab.click("Undo")
+  expect not is_on(tab, "Show") and tab.is_visible("0 of 4 in the hoop.")
+  expect tab.is_disabled("Pour wood")
 }
 
 test "a run of arrow keys outlasts a pause, and is ended by anything else" {
@@ -164,7 +169,7 @@ test "a held arrow key repeats as one change, and held Undo and Redo repeat too"
   set_time_limit(4m)
   tab = open_still()
   hold(tab, "right", 9)
-  kept = bench.Bench.read(tab.stored(:local, "bench") else "") else panic("nothing was kept")
+  kept = kept_bench(tab)
   expect kept.world.foci[2].goal?.x == 56 and count_undos(tab) == 1
 
   for label in ["Ring", "Bowls", "Echo plate"] { choose_layout(tab, label) }
@@ -271,7 +276,7 @@ test "Free play in the middle of a drag is a change of its own, and the drag's e
   tab.press_in("Free play", "enter")
   point_at(tab, 62, 6)
   tab.pointer_up()
-  kept = bench.Bench.read(tab.stored(:local, "bench") else "") else panic("nothing was kept")
+  kept = kept_bench(tab)
   expect kept.attempt is none and kept.world.foci[0].goal?.x.round() == 62
   expect count_undos(tab) == 3
 }

@@ -2,7 +2,8 @@
 import shading
 import test_tabs { BrowserTab, css, open_tab, role, wait }
 import ./viewer {
-  choose_layout, drag, is_on, layout_name, open_chamber, point_at, press_at, start_errand, tally,
+  choose_layout, drag, is_on, kept_bench, kept_text, layout_name, open_chamber, press_at, reload,
+  start_errand, tally,
 }
 
 with test_tabs
@@ -10,14 +11,6 @@ with test_tabs
 const unkept_bench = "The browser wouldn't keep this bench for your next visit."
 
 fn troubles(tab: BrowserTab) -> List<Text> { tab.texts(css("[role=alert] p")) }
-
-fn kept_text(tab: BrowserTab) -> Text { tab.stored(:local, "bench") else panic("nothing is kept") }
-fn kept_bench(tab: BrowserTab) -> Bench { Bench.read(kept_text(tab)) else panic("it's unreadable") }
-
-fn reload(tab: BrowserTab) {
-  tab.reload()
-  tab.set_gpu_drawing(false)
-}
 
 fn deliver_first(tab: BrowserTab) {
   start_errand(tab, "First delivery")

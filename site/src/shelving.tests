@@ -551,6 +551,29 @@ test "an answer still covers its bench if another tab has only respelled its nam
   expect names(asking) == List.filled(left, "one") and asking.count(css("dialog.confirm")) == 0
 }
 
+test "a bench that another tab has already deleted is said to be deleted" {
+  set_time_limit(4m)
+  (asking, busy) = open_two_tabs()
+  asking.click("Delete one")
+  delete(busy, "one")
+  answer(asking, "Delete")
+  expect notice(asking) == "Deleted “one”." and names(asking) == ["three", "try 2"]
+}
+
+test "a damaged bench is asked about by its name, and can be replaced" {
+  set_time_limit(4m)
+  (tab, busy) = open_two_tabs()
+  delete(busy, "one")
+  tab.store(:unsent, "shelf/try 2", viewer.damaged(stored(tab, "try 2"), :cut_short))
+  wait(100ms)
+  expect tab.is_visible("Damaged")
+  save(tab, "TRY 2")
+  expect tab.is_visible("Replace “try 2”?")
+  answer(tab, "Replace")
+  expect names(tab) == ["TRY 2", "three"] and not tab.is_visible("Damaged")
+  expect opens_as(tab, "TRY 2", "Bowls", 42)
+}
+
 test "renaming doesn't bring back a bench whose deletion this tab hasn't heard of" {
   tab = open_tab("/")
   save(tab, "A")

@@ -1,5 +1,7 @@
 // Helpers for the page's tests, which name places in the chamber's millimeters.
 import test_tabs { BrowserTab, TestColor, css, open_blank_tab, wait }
+import ./bench { Bench }
+import ./shelf { Entry }
 
 pub fn open_show() -> BrowserTab {
   tab = open_blank_tab()
@@ -17,6 +19,13 @@ pub fn open_chamber() -> BrowserTab {
   tab
 }
 
+// The same in a tab with no GPU, where no frame ever comes. That makes a test quick.
+pub fn open_still() -> BrowserTab {
+  tab = test_tabs.open_tab("/")
+  tab.click("Show")
+  tab
+}
+
 // The same on a small tablet.
 pub fn open_on_tablet() -> BrowserTab {
   tab = open_blank_tab()
@@ -27,6 +36,11 @@ pub fn open_on_tablet() -> BrowserTab {
   tab.set_gpu_drawing(false)
   tab.tap("Show")
   tab
+}
+
+pub fn reload(tab: BrowserTab) {
+  tab.reload()
+  tab.set_gpu_drawing(false)
 }
 
 // The GPU is drawn in software, so it only draws just before a test looks.
@@ -133,6 +147,25 @@ pub fn ticks(tab: BrowserTab) -> List<Text> {
   items = tab.texts(css("[role=menuitem]"))
   tab.press("escape")
   items.filter(item => item.ends_with("done")).map(item => Text(item.cut(',').0.trim()))
+}
+
+// What the next visit would open on.
+pub fn kept_text(tab: BrowserTab) -> Text {
+  tab.stored(:local, "bench") else panic("nothing is kept")
+}
+
+pub fn kept_bench(tab: BrowserTab) -> Bench {
+  Bench.read(kept_text(tab)) else panic("it's unreadable")
+}
+
+// What's in the chamber now. This reads it by way of the shelf, and leaves nothing there.
+pub fn present_bench(tab: BrowserTab) -> Bench {
+  tab.click("Shelf")
+  tab.type("Name", "now")
+  for button in ["Save", "Close"] { tab.click(button) }
+  text = tab.stored(:unsent, "shelf/now") else panic("it wasn't saved")
+  tab.store(:unsent, "shelf/now", none)
+  Bench.read(Entry.read("now", text).bench) else panic("it's unreadable")
 }
 
 pub type Damage = cut_short | timing | ladders | bead | counts
