@@ -9,8 +9,8 @@ import ./chamber { is_in_air }
 import ./errands { Attempt }
 import ./layouts { Layout }
 import ./rig { Reflector, Rig }
-import ./steering { Focus }
-import ./world { World, most_foci }
+import ./steering { Ladder }
+import ./world { World, most_ladders }
 
 // In millimeters a second. Nothing makes a bead this fast, and a faster one could jump a wall.
 const impossible_speed: F32 = 10_000
@@ -35,7 +35,7 @@ pub fn Bench.read(text: Str) -> Bench? {
     spec counts = opened.world.beads
     counts.floating + counts.fallen == counts.poured
       and counts.all.size <= 400
-      and opened.world.foci.size <= 5
+      and opened.world.ladders.size <= 5
       and opened.world.rig.speakers.size <= 72
       and opened.world.rig.reflectors.size <= 3
       and (every speaker in opened.world.rig.speakers { speaker.step <= 31 })
@@ -53,7 +53,7 @@ fn count_fields(text: Str) -> Int { text.bytes.count(byte => byte == ':') }
 
 // Whether play could have led to this, as far as the motion and the picture depend on it.
 fn Bench.is_possible(self) -> Bool {
-  are_possible_parts(@world.rig, @world.foci)
+  are_possible_parts(@world.rig, @world.ladders)
     and are_possible_parts(@world.timed.0, @world.timed.1)
     and @world.beads.all.all(is_possible_bead)
     and @world.beads.poured < impossible_count
@@ -61,11 +61,11 @@ fn Bench.is_possible(self) -> Bool {
     and (@attempt.map(attempt => is_possible_attempt(attempt, @layout)) else true)
 }
 
-fn are_possible_parts(rig: Rig, foci: [Focus]) -> Bool {
+fn are_possible_parts(rig: Rig, ladders: [Ladder]) -> Bool {
   rig.speakers.size <= most_speakers
     and rig.reflectors.size <= most_reflectors
-    and foci.size <= most_foci
-    and foci.all(is_possible_focus)
+    and ladders.size <= most_ladders
+    and ladders.all(is_possible_ladder)
     and rig.speakers.all(speaker => is_in_air(speaker.at) and is_direction(speaker.facing))
     and rig.reflectors.all(plate => is_possible_plate(plate) and is_possible_plate(plate.arrived()))
 }
@@ -74,8 +74,8 @@ fn is_possible_plate(plate: Reflector) -> Bool {
   is_in_air(plate.from) and is_in_air(plate.to) and plate.length() > 1
 }
 
-fn is_possible_focus(focus: Focus) -> Bool {
-  is_in_air(focus.at) and is_in_air(focus.goal else focus.at) and is_direction(focus.axis)
+fn is_possible_ladder(ladder: Ladder) -> Bool {
+  is_in_air(ladder.at) and is_in_air(ladder.goal else ladder.at) and is_direction(ladder.axis)
 }
 
 fn is_possible_bead(bead: Bead) -> Bool {

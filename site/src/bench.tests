@@ -10,14 +10,14 @@ pub fn fullest_bench() -> Bench {
   }
 
   for y in [F32(-20), 10, 30] { _ = arranging.add_reflector(edit full.rig, vec2(-80, y)) }
-  for x in [F32(-23), 23] { _ = full.add_focus(vec2(x, 20)) }
+  for x in [F32(-23), 23] { _ = full.add_ladder(vec2(x, 20)) }
   for k in 0..274 {
     full.pour(:wood, vec2(F32(k % 40) * 4 - 80, F32(k / 40) * 9 - 30))
   }
 
   full.step()
   (rig, beads) = (full.rig, full.beads.all)
-  expect (rig.speakers.size, rig.reflectors.size, full.foci.size, beads.size) == (72, 3, 5, 400)
+  expect (rig.speakers.size, rig.reflectors.size, full.ladders.size, beads.size) == (72, 3, 5, 400)
   Bench { layout: :banks, world: full }
 }
 

@@ -170,7 +170,7 @@ test "a held arrow key repeats as one change, and held Undo and Redo repeat too"
   tab = open_still()
   hold(tab, "right", 9)
   kept = kept_bench(tab)
-  expect kept.world.foci[2].goal?.x == 56 and count_undos(tab) == 1
+  expect kept.world.ladders[2].goal?.x == 56 and count_undos(tab) == 1
 
   for label in ["Ring", "Bowls", "Echo plate"] { choose_layout(tab, label) }
   tab.key_down("ctrl")
@@ -277,6 +277,6 @@ test "Free play in the middle of a drag is a change of its own, and the drag's e
   point_at(tab, 62, 6)
   tab.pointer_up()
   kept = kept_bench(tab)
-  expect kept.attempt is none and kept.world.foci[0].goal?.x.round() == 62
+  expect kept.attempt is none and kept.world.ladders[0].goal?.x.round() == 62
   expect count_undos(tab) == 3
 }

@@ -4,7 +4,7 @@ import shading { Vec2, vec2 }
 import ./layouts { Layout }
 import ./material { Material }
 import ./rig { Reflector }
-import ./steering { Focus }
+import ./steering { Ladder }
 import ./world { World, steps_per_second }
 
 pub const hoop_radius: F32 = 8
@@ -47,7 +47,7 @@ pub fn Errand.set_up(self) -> World {
     bench.reflectors.push(Reflector { from: vec2(0, 2), to: vec2(0, 38) })
   }
 
-  var stage = World.of(bench, [Focus { at: route(self).0 }])
+  var stage = World.of(bench, [Ladder { at: route(self).0 }])
   stage.stock()
   stage
 }

@@ -1,14 +1,15 @@
-// Timings can't put a trap just anywhere, or any way up. This fits a focus to what the rig can do.
+// Timings can't put a trap just anywhere, or any way up. This fits a ladder to what the rig can do.
 import shading { Vec2, vec2 }
 import ./chamber
 import ./rig { Rig }
 import ./sound { Sound }
-import ./steering { Focus }
+import ./steering { Ladder }
 
-pub fn fit(edit focus: Focus, rig: Rig) {
-  voices = rig.speakers.map(speaker => sound.listen([speaker], rig.reflectors, focus.at))
-  focus.axis = best_axis(voices)
-  focus.at = chamber.nearest_in_air(focus.at + focus.axis * way_to_fixed_node(voices, focus.axis))
+pub fn fit(edit ladder: Ladder, rig: Rig) {
+  voices = rig.speakers.map(speaker => sound.listen([speaker], rig.reflectors, ladder.at))
+  ladder.axis = best_axis(voices)
+  ladder.at =
+    chamber.nearest_in_air(ladder.at + ladder.axis * way_to_fixed_node(voices, ladder.axis))
 }
 
 // The line along which most of the sound passes. Where there's little to choose, as inside a ring,

@@ -57,9 +57,9 @@ pub fn Hand.press(edit self, edit world: World, at: Vec2) {
 
   // Only Remove can cost a ladder, unless the press puts another on it.
   claim @tool == :remove
-    or identical(world.foci, old world.foci)
+    or identical(world.ladders, old world.ladders)
     or (@grip is :holding(:row(held, _), _)
-      and world.keeps_ladders_clear_of(world.foci[held].at, old world.foci))
+      and world.keeps_ladders_clear_of(world.ladders[held].at, old world.ladders))
 
   spec asked = place_asked_for(old world, old @tool, at)
   claim @is_refused() == (asked is some(place) and (old world).has_no_room_at(place))
@@ -95,7 +95,7 @@ spec fn place_asked_for(world: World, tool: Tool, at: Vec2) -> Vec2? {
 fn take_hold(edit world: World, at: Vec2) -> Grip {
   target = targets.find(world, at) else return :open
   match target {
-    :row(focus, _) => :holding(target, world.foci[focus].at - at)
+    :row(ladder, _) => :holding(target, world.ladders[ladder].at - at)
     :stray(place) => hold_new_ladder(edit world, place, place - at)
     :dial(index) => :holding(target, world.rig.speakers[index].at - at)
     :horn(_) => :holding(target, Vec2.zero())
@@ -109,8 +109,8 @@ fn take_hold(edit world: World, at: Vec2) -> Grip {
 }
 
 fn hold_new_ladder(edit world: World, place: Vec2, lead: Vec2) -> Grip {
-  focus = world.add_focus(place) else return :refused
-  :holding(:row(focus, Vec2.zero()), lead)
+  ladder = world.add_ladder(place) else return :refused
+  :holding(:row(ladder, Vec2.zero()), lead)
 }
 
 fn lay_reflector(edit world: World, at: Vec2) -> Grip {
@@ -120,7 +120,7 @@ fn lay_reflector(edit world: World, at: Vec2) -> Grip {
 
 fn drag(edit world: World, target: Target, to: Vec2) {
   match target {
-    :row(focus, _) => world.steer(focus, to)
+    :row(ladder, _) => world.steer(ladder, to)
     :dial(index) => world.rig.speakers[index].at = nearest_in_air(to)
     :horn(index) => arranging.aim(edit world.rig.speakers[index], to)
     :plate(index) => arranging.slide(edit world.rig.reflectors[index], to)
@@ -139,7 +139,7 @@ fn pour(edit world: World, kind: Material, at: Vec2) -> Bool {
 // Returns false for a stray bead, which can't be removed.
 fn remove(edit world: World, target: Target) -> Bool {
   match target {
-    :row(focus, _) => world.remove_focus(focus)
+    :row(ladder, _) => world.remove_ladder(ladder)
     :dial(index) | :horn(index) => _ = world.rig.speakers.remove(index)
     :plate(index) | :plate_end(index) => _ = world.rig.reflectors.remove(index)
     :stray(_) => return false
@@ -150,7 +150,7 @@ fn remove(edit world: World, target: Target) -> Bool {
 
 pub fn Hand.move(edit self, edit world: World, at: Vec2) {
   claim world.beads.are_same_as(old world.beads)
-  claim world.foci.size == old world.foci.size
+  claim world.ladders.size == old world.ladders.size
   claim if @is_refused() { identical(world, old world) }
   claim @has_acted or identical(world, old world)
 
@@ -169,14 +169,14 @@ pub fn Hand.move(edit self, edit world: World, at: Vec2) {
 pub fn Hand.release(edit self, edit world: World) {
   claim world.beads.are_same_as(old world.beads)
   claim if old @grip is :holding(:row(held, _), _) {
-    world.has_only_joined(held, old world.foci)
+    world.has_only_joined(held, old world.ladders)
   } else {
     identical(world, old world)
   }
 
   claim @has_acted or identical(world, old world)
 
-  if @grip is :holding(:row(focus, _), _) { world.merge_into(focus) }
+  if @grip is :holding(:row(ladder, _), _) { world.merge_into(ladder) }
   if not @is_refused() { @grip = :open }
 }
 
@@ -184,7 +184,7 @@ pub fn Hand.leave(edit self) { @at = none }
 
 pub fn Hand.step(edit self, edit world: World) {
   claim if @tool != :pour { world.beads.are_same_as(old world.beads) }
-  claim identical(world.foci, old world.foci)
+  claim identical(world.ladders, old world.ladders)
   claim if @is_refused() { identical(world, old world) }
   claim @has_acted or world.looks_same_as(old world)
 

@@ -1,5 +1,5 @@
 import shading { vec2 }
-import ./steering { Focus }
+import ./steering { Ladder }
 
 type Bench { world: World, hand: Hand = Hand() }
 
@@ -30,7 +30,7 @@ fn Bench.count_near(self, kind: Material, at: Vec2) -> Int {
 // One foam bead and one glass bead, side by side in the left trap.
 fn mixed_row() -> Bench {
   var bench = Bench { world: World(:banks) }
-  bench.world.remove_focus(1)
+  bench.world.remove_ladder(1)
   bench.world.pour(:glass, vec2(-47.5, 0))
   bench.world.pour(:foam, vec2(-44.5, 0))
   bench.wait(60)
@@ -64,7 +64,7 @@ test "the other ladders stay put, and keep their beads, while one is carried" {
 test "a ladder that's set down on another joins it" {
   var bench = Bench { world: World(:banks) }
   bench.drag(:carry, vec2(46, 0), vec2(3, 0), 5)
-  expect bench.world.foci.size == 2
+  expect bench.world.ladders.size == 2
 }
 
 test "a ladder joins the one that it's dragged onto, slowly or in a flick" {
@@ -79,7 +79,7 @@ test "a flick that's cut short has still brought its ladder up to the one that i
   bench.drag(:carry, vec2(-46, 0), vec2(-4, 0), 1)
   bench.drag(:carry, vec2(2.9, -44), vec2(2.9, -46), 1)
   bench.wait(120)
-  expect bench.world.foci.size == 2 and 11 < bench.world.foci[1].at.length() <= 12
+  expect bench.world.ladders.size == 2 and 11 < bench.world.ladders[1].at.length() <= 12
 }
 
 test "a ladder that's flicked past another leaves it" {
@@ -99,26 +99,26 @@ test "a ladder that an echo holds back doesn't cost the one that it was dragged 
   bench.drag(:pour, vec2(-33, -13), vec2(-33, -13), 17)
   bench.tap(:carry, vec2(-24, 11))
   bench.wait(240)
-  expect bench.world.foci.size == 3
+  expect bench.world.ladders.size == 3
   expect (bench.world.beads.floating, bench.world.beads.poured) == (62, 62)
 }
 
 test "a stray bead gets a ladder of its own, and a press on thin air does nothing" {
   var bench = Bench { world: World(:banks) }
   bench.tap(:carry, vec2(23, 10))
-  expect bench.world.foci.size == 3
+  expect bench.world.ladders.size == 3
   bench.tap(:pour, vec2(23, 10))
   bench.drag(:carry, vec2(23, 10), vec2(23, -10), 90)
   bench.wait(60)
   expect bench.count_near(:foam, vec2(23, -10)) == 1
 }
 
-test "a bead on an arc around a lone focus is carried by that focus" {
+test "a bead on an arc around a lone ladder is carried by that ladder" {
   var bench = Bench { world: World(:ring) }
   bench.tap(:pour, vec2(13, 13))
   bench.drag(:carry, vec2(13, 13), vec2(18, 13), 30)
   bench.wait(90)
-  expect bench.world.foci.size == 1 and bench.world.foci[0].at.x.is_near(5, 0.1)
+  expect bench.world.ladders.size == 1 and bench.world.ladders[0].at.x.is_near(5, 0.1)
 }
 
 test "the jar pours twenty beads a second, until it's let go" {
@@ -184,7 +184,7 @@ test "a ladder that's sent somewhere while a plate is still gliding gets there" 
   expect bench.world.rig.reflectors[0].goal is not none
   bench.drag(:carry, vec2(46, 0), vec2(70, 20), 1)
   bench.wait(120)
-  expect (bench.world.foci[2].at - vec2(70, 20)).length() < 0.1
+  expect (bench.world.ladders[2].at - vec2(70, 20)).length() < 0.1
 }
 
 test "sweeping away one bank drops every bead, and leaves no trap marked" {
@@ -225,7 +225,7 @@ test "there are never too many ladders, speakers or reflectors" {
     bench.drag(:speakers, vec2(-30, y), vec2(30, y), 1)
   }
 
-  expect (bench.world.foci.size, bench.world.rig.speakers.size, bench.world.rig.reflectors.size)
+  expect (bench.world.ladders.size, bench.world.rig.speakers.size, bench.world.rig.reflectors.size)
     == (5, 72, 3)
 }
 
@@ -263,15 +263,15 @@ test "where a ladder was once dragged makes no difference when a part is moved" 
   var used = Bench { world: World(:echo) }
   used.drag(:carry, vec2(-24, 11), vec2(-24, 11) + vec2(F32(carried.0), F32(carried.1)), 20)
   used.wait(120)
-  foci = used.world.foci.map(focus => Focus { at: focus.at })
-  var fresh = Bench { world: World.of(used.world.rig, foci) }
+  ladders = used.world.ladders.map(ladder => Ladder { at: ladder.at })
+  var fresh = Bench { world: World.of(used.world.rig, ladders) }
 
   from = if part == :plate { vec2(0, 20) } else { used.world.rig.speakers[9].at }
   to = from + vec2(F32(moved.0), F32(moved.1) * 2)
   used.drag(:carry, from, to, 60)
   fresh.drag(:carry, from, to, 60)
-  for index, focus in used.world.foci {
-    expect (focus.at - fresh.world.foci[index].at).length() < 1
+  for index, ladder in used.world.ladders {
+    expect (ladder.at - fresh.world.ladders[index].at).length() < 1
   }
 }
 
@@ -284,9 +284,9 @@ test "however a ladder is dragged, it joins just those that it ends up within 12
 ) {
   set_time_limit(4m)
   var let_go = Bench { world: World(if has_echo { :echo } else { :banks }) }
-  from = let_go.world.foci[0].at
+  from = let_go.world.ladders[0].at
   to = from + vec2(F32(carried.0), F32(carried.1)) * 2
-  _ = let_go.world.add_focus(to + vec2(F32(aside.0), F32(aside.1)))
+  _ = let_go.world.add_ladder(to + vec2(F32(aside.0), F32(aside.1)))
   let_go.wait(1)
   let_go.hand.press(edit let_go.world, from)
   some(:row(held, _)) = let_go.hand.target(let_go.world) else panic("no row was picked up")
@@ -297,19 +297,19 @@ test "however a ladder is dragged, it joins just those that it ends up within 12
   }
 
   var holding = copy let_go
-  before = copy let_go.world.foci
+  before = copy let_go.world.ladders
   let_go.hand.release(edit let_go.world)
   holding.wait(120)
-  end = holding.world.foci[held].at
+  end = holding.world.ladders[held].at
   for index, other in before {
     distance = (other.at - end).length()
     if index != held and not distance.is_near(12, 0.1) {
-      expect let_go.world.foci.has(other) == (distance > 12)
+      expect let_go.world.ladders.has(other) == (distance > 12)
     }
   }
 
   let_go.wait(120)
-  expect let_go.world.foci.last() is some(set_down) and (set_down.at - end).length() < 0.1
+  expect let_go.world.ladders.last() is some(set_down) and (set_down.at - end).length() < 0.1
 }
 
 fn five_ladders() -> Bench {
@@ -321,7 +321,7 @@ fn five_ladders() -> Bench {
 test "asking for a sixth ladder where one already stands costs no other" {
   var bench = five_ladders()
   bench.tap(:trap, vec2(2, 0))
-  expect bench.world.foci.map(focus => focus.at.x).sorted() == [-70, -46, 2, 46, 70]
+  expect bench.world.ladders.map(ladder => ladder.at.x).sorted() == [-70, -46, 2, 46, 70]
 }
 
 test "wherever a sixth ladder is asked for, every ladder more than 12 mm from it stays" (
@@ -329,10 +329,10 @@ test "wherever a sixth ladder is asked for, every ladder more than 12 mm from it
 ) {
   var bench = five_ladders()
   at = vec2(F32(place.0) * 4, F32(place.1))
-  far = bench.world.foci.map(focus => focus.at).filter(other => (other - at).length() > 12)
+  far = bench.world.ladders.map(ladder => ladder.at).filter(other => (other - at).length() > 12)
   bench.tap(:trap, at)
-  kept = far.count(other => bench.world.foci.any(focus => focus.at == other))
-  expect kept == far.size and bench.world.foci.size == min(kept + 1, 5)
+  kept = far.count(other => bench.world.ladders.any(ladder => ladder.at == other))
+  expect kept == far.size and bench.world.ladders.size == min(kept + 1, 5)
 }
 
 // Two banks with two more ladders, each of which holds six foam beads.
@@ -346,7 +346,7 @@ fn full_bench() -> Bench {
 }
 
 fn Bench.middles(self) -> List<(F32, F32)> {
-  @world.foci.map(focus => (focus.at.x, focus.at.y)).sorted()
+  @world.ladders.map(ladder => (ladder.at.x, ladder.at.y)).sorted()
 }
 
 test "a press of Trap that asks for a sixth ladder changes nothing, nor does dragging on from it" {

@@ -70,9 +70,9 @@ test "Undo and Redo bring back and keep a moving bench exactly, however often" {
 test "a run of arrow keys is kept to its last key, and one Undo takes back all of it" {
   tab = open_tab("/")
   for _ in 0..10 { tab.press("up") }
-  expect kept_bench(tab).world.foci[2].goal == shading.vec2(46, -10)
+  expect kept_bench(tab).world.ladders[2].goal == shading.vec2(46, -10)
   tab.click("Undo")
-  expect kept_bench(tab).world.foci[2].goal is none
+  expect kept_bench(tab).world.ladders[2].goal is none
 }
 
 test "a click on a ladder that the keys sent against an echo costs no other, even after a reload" {
@@ -91,7 +91,7 @@ test "a click on a ladder that the keys sent against an echo costs no other, eve
   drag(tab, (-33, -13), (-33, -13), 1, time: 275ms)
   reload(tab)
   press_at(tab, -24, 11)
-  expect kept_bench(tab).world.foci.size == 3
+  expect kept_bench(tab).world.ladders.size == 3
   wait(4s)
   expect tally(tab) == "62 floating + 0 fallen = 62 poured"
 }

@@ -4,7 +4,9 @@ import ./viewer { choose_layout, open_chamber, point_at, present_bench, press_at
 
 // To the nearest millimeter, from left to right.
 fn middles_in(tab: BrowserTab) -> List<(F32, F32)> {
-  present_bench(tab).world.foci.map(focus => (focus.at.x.round(), focus.at.y.round())).sorted()
+  present_bench(tab).world.ladders
+    .map(ladder => (ladder.at.x.round(), ladder.at.y.round()))
+    .sorted()
 }
 
 test "a ladder that the keys move onto another joins it only once it's clicked" with test_tabs {

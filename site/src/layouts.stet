@@ -2,7 +2,7 @@
 import math { tau }
 import shading { Vec2, direction, vec2 }
 import ./rig { Reflector, Rig, Speaker, speaker_spacing }
-import ./steering { Focus }
+import ./steering { Ladder }
 
 pub table Layout | label: Str {
   banks          | "Two banks"
@@ -25,14 +25,14 @@ pub fn Layout.rig(self) -> Rig {
   }
 }
 
-pub fn Layout.foci(self) -> List<Focus> {
+pub fn Layout.ladders(self) -> List<Ladder> {
   places: List<Vec2> = match self {
     :banks => [vec2(-46, 0), vec2(0, 0), vec2(46, 0)]
     :echo => [vec2(-24, 11), vec2(24, 11)]
     :bowls | :ring | :empty => [vec2(0, 0)]
   }
 
-  places.map(at => Focus { at })
+  places.map(at => Ladder { at })
 }
 
 // A level line of speakers that face the middle.

@@ -1,6 +1,6 @@
 import ./layouts { Layout }
 import ./material { Material }
-import ./steering { Focus }
+import ./steering { Ladder }
 
 fn run(edit beads: Beads, bench: Rig, seconds: Int) {
   for _ in 0..seconds * 60 { step(edit beads, bench, 1.0 / 60.0) }
@@ -16,7 +16,7 @@ test "in silence a bead falls to the bottom of the tray, and stays between the w
 
 test "beads that are poured near a trap gather into a level row, and come to rest" {
   var bench = Layout.banks.rig(), beads = Beads()
-  steering.retime(edit bench, [Focus { at: vec2(20, 5) }])
+  steering.retime(edit bench, [Ladder { at: vec2(20, 5) }])
   for k in 0..5 {
     beads.pour(:foam, vec2(14 + F32(k) * 3, 4 + F32(k % 3)), Vec2.zero())
   }
@@ -46,7 +46,7 @@ test "a full chamber's beads, poured on one spot, all settle in the tray" {
 test "a bead comes to rest even in the tightest trap that a ring can make" {
   var bench = Layout.ring.rig(), beads = Beads()
   for edit speaker in bench.speakers { speaker.at = speaker.at * 0.5 }
-  steering.retime(edit bench, [Focus { at: Vec2.zero() }])
+  steering.retime(edit bench, [Ladder { at: Vec2.zero() }])
   beads.pour(:foam, vec2(0.3, 0.3), Vec2.zero())
   run(edit beads, bench, 4)
   expect beads.all[0].at.length() < 0.1 and beads.all[0].velocity.length() < 1

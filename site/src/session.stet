@@ -181,22 +181,22 @@ pub fn choose_jar(kind: Material) {
   @hand.choose_jar(kind)
 }
 
-// The arrow keys move the last focus, which is the one that was set down most recently.
+// The arrow keys move the last ladder, which is the one that was set down most recently.
 pub fn nudge_ladder(by: Vec2) {
   is_in_run = @gesture is some(:arrow_keys)
   choose_tool(:carry)
   @is_keyed = true
-  focus = @world.foci.last() else return
+  ladder = @world.ladders.last() else return
   if not is_in_run { begin_change() }
   @gesture = :arrow_keys
-  @world.steer(@world.foci.size - 1, (focus.goal else focus.at) + by)
+  @world.steer(@world.ladders.size - 1, (ladder.goal else ladder.at) + by)
   keep()
 }
 
 pub fn choose_next_ladder() {
   choose_tool(:carry)
   @is_keyed = true
-  @world.rotate_foci()
+  @world.rotate_ladders()
 }
 
 pub fn press(event: PointerEvent) {

@@ -238,16 +238,16 @@ view NameField(name: Str, on.confirm: Text, on.cancel) {
 // The box is the chamber's, in millimeters.
 view Thumbnail(found: Bench?) {
   if found is some(pictured) {
-    (rig, foci) = (pictured.world.rig, pictured.world.foci)
+    (rig, ladders) = (pictured.world.rig, pictured.world.ladders)
     parts = [
       rig.speakers.size.with_noun("speaker", "speakers"),
       rig.reflectors.size.with_noun("reflector", "reflectors"),
-      foci.size.with_noun("ladder", "ladders"),
+      ladders.size.with_noun("ladder", "ladders"),
     ]
 
     <svg class="thumbnail" viewBox="-90 -51 180 110" role="img" aria-label={parts.join(", ")}>
-      for k, focus in foci key k {
-        (top, bottom) = (focus.rung(-rungs_each_way), focus.rung(rungs_each_way))
+      for k, ladder in ladders key k {
+        (top, bottom) = (ladder.rung(-rungs_each_way), ladder.rung(rungs_each_way))
         <line class="ladder" x1={top.x} y1={top.y} x2={bottom.x} y2={bottom.y}/>
       }
       for k, plate in rig.reflectors key k {

@@ -1,5 +1,5 @@
 // A show that the chamber puts on by itself. It has no more power than the tinkerer has: it only
-// sets goals for the foci, and pours.
+// sets goals for the ladders, and pours.
 import math { pi, tau }
 import shading { Vec2, cos, direction, sin, smoothstep, vec2 }
 import ./material { Material }
@@ -17,13 +17,13 @@ pub table Act | seconds: Int | caption: Str {
   weave       | 14           | "A green ring marks a trap that pushes back from all sides."
 }
 
-// `homes` has the places where the foci began, to which each act returns them. `steps` counts from
-// the start of this act.
+// `homes` has the places where the ladders began, to which each act returns them. `steps` counts
+// from the start of this act.
 pub type Show { homes: List<Vec2>, acts_done: Int = 0, steps: Int = 0 }
 
 pub data Spout { at: Vec2, kind: Material, steps_between: Int }
 
-pub fn Show.new(world: World) -> Show { Show { homes: world.foci.map(focus => focus.at) } }
+pub fn Show.new(world: World) -> Show { Show { homes: world.ladders.map(ladder => ladder.at) } }
 
 pub fn Show.act(self) -> Act { Act.all[@acts_done % Act.all.size] }
 

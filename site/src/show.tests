@@ -35,7 +35,7 @@ test "a whole show leaves beads afloat in every layout that has speakers" {
 
 test "a show with no ladders pours nothing" {
   var stage = World(:empty)
-  stage.remove_focus(0)
+  stage.remove_ladder(0)
   var show = Show(stage)
   perform(edit show, edit stage, :weave)
   expect stage.beads.poured == 0

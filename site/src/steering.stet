@@ -6,32 +6,33 @@ import ./timing { Step }
 
 const most_rounds = 8
 
-// Past this many rungs from its focus, a ladder is too faint to count on.
+// Past this many rungs from its middle, a ladder is too faint to count on.
 pub const rungs_each_way = 4
 
-// A place where the speakers are asked for a trap. Their waves should cancel there while the air
-// sways as hard as it can along `axis`. More quiet spots then line up along that axis, every half
-// wavelength, like the rungs of a ladder. `goal` is where it's gliding to.
-pub data Focus { at: Vec2, axis: Vec2 = vec2(0, 1), goal: Vec2? = none }
+// The speakers are asked for a trap `at` a ladder's middle. Their waves should cancel there while
+// the air sways as hard as it can along `axis`. More quiet spots then line up along that axis,
+// every half wavelength, and those are its rungs. `goal` is where it's been sent.
+pub data Ladder { at: Vec2, axis: Vec2 = vec2(0, 1), goal: Vec2? = none }
 
-// Where a rung should be, counting from the focus. Waves stretch a little as they pass through one.
-pub fn Focus.rung(self, number: Int) -> Vec2 {
+// Where a rung should be, counting from the middle. Waves stretch a little as they pass through
+// one.
+pub fn Ladder.rung(self, number: Int) -> Vec2 {
   @at + @axis * (F32(number) * sound.wavelength * 0.53)
 }
 
-pub fn Focus.rungs(self) -> List<Vec2> {
+pub fn Ladder.rungs(self) -> List<Vec2> {
   List.filled_by(2 * rungs_each_way + 1, k => @rung(k - rungs_each_way))
 }
 
-// What reaches one focus, from one speaker or from all of them.
+// What reaches one ladder, from one speaker or from all of them.
 data Arrival { pressure: Vec2 = Vec2.zero(), sway: Vec2 = Vec2.zero() }
 Arrival is vector
 
 // Each speaker in turn takes whole steps for as long as they help. Starting from the timings that
 // they already have lets a trap glide, where solving afresh could make it jump.
-pub fn retime(edit rig: Rig, foci: [Focus]) {
-  reach = rig.speakers.map(speaker => arrivals(speaker, rig.reflectors, foci))
-  var totals = List.filled(foci.size, Arrival {})
+pub fn retime(edit rig: Rig, ladders: [Ladder]) {
+  reach = rig.speakers.map(speaker => arrivals(speaker, rig.reflectors, ladders))
+  var totals = List.filled(ladders.size, Arrival {})
   for index, speaker in rig.speakers { add(edit totals, reach[index], turn(speaker.step)) }
 
   for _ in 0..most_rounds {
@@ -48,11 +49,11 @@ pub fn retime(edit rig: Rig, foci: [Focus]) {
   }
 }
 
-// What a speaker sends to each focus when it isn't delayed.
-fn arrivals(speaker: Speaker, reflectors: [Reflector], foci: [Focus]) -> List<Arrival> {
-  foci.map(focus => {
-    heard = sound.listen([Speaker { ..speaker, step: 0 }], reflectors, focus.at)
-    Arrival { pressure: heard.pressure, sway: heard.sway(focus.axis) }
+// What a speaker sends to each ladder when it isn't delayed.
+fn arrivals(speaker: Speaker, reflectors: [Reflector], ladders: [Ladder]) -> List<Arrival> {
+  ladders.map(ladder => {
+    heard = sound.listen([Speaker { ..speaker, step: 0 }], reflectors, ladder.at)
+    Arrival { pressure: heard.pressure, sway: heard.sway(ladder.axis) }
   })
 }
 

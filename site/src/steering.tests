@@ -3,13 +3,13 @@ import ./motion { bead_radius }
 import ./traps
 
 fn holds_glass(bench: Rig, at: Vec2, within: F32 = 0.5) -> Bool {
-  traps.find_safe(bench, [Focus { at }], [], :glass).any(trap => (trap.at - at).length() < within)
+  traps.find_safe(bench, [Ladder { at }], [], :glass).any(trap => (trap.at - at).length() < within)
 }
 
 test "a trap that bears glass can be put anywhere between the banks" {
   at = vec2(each(-70.0, -13.3, 0.0, 41.0), each(-25.0, -1.7, 0.0, 22.0))
   var bench = Layout.banks.rig()
-  retime(edit bench, [Focus { at }])
+  retime(edit bench, [Ladder { at }])
   expect holds_glass(bench, at)
   expect not holds_glass(bench, at + vec2(0, 3))
 }
@@ -17,15 +17,15 @@ test "a trap that bears glass can be put anywhere between the banks" {
 test "every layout with speakers makes all of its traps at once" {
   layout = each(Layout.banks, :bowls, :ring, :echo)
   var bench = layout.rig()
-  retime(edit bench, layout.foci())
-  for focus in layout.foci() { expect holds_glass(bench, focus.at, within: bead_radius) }
+  retime(edit bench, layout.ladders())
+  for ladder in layout.ladders() { expect holds_glass(bench, ladder.at, within: bead_radius) }
 }
 
 test "a small move changes no timing by more than two steps" {
   var before = Layout.banks.rig()
-  retime(edit before, [Focus { at: vec2(10, 0) }])
+  retime(edit before, [Ladder { at: vec2(10, 0) }])
   var after = copy before
-  retime(edit after, [Focus { at: vec2(10.3, 0.2) }])
+  retime(edit after, [Ladder { at: vec2(10.3, 0.2) }])
   expect after != before
   for index, speaker in after.speakers {
     change = (Int(speaker.step) - before.speakers[index].step).floor_mod(32)
@@ -33,10 +33,10 @@ test "a small move changes no timing by more than two steps" {
   }
 }
 
-test "speakers keep their timings if there's no focus that they can reach" {
+test "speakers keep their timings if there's no ladder that they can reach" {
   var bench = Rig { speakers: [Speaker { at: vec2(0, 0), facing: vec2(0, 1), step: 5 }] }
   retime(edit bench, [])
-  retime(edit bench, [Focus { at: vec2(0, -20) }])
-  retime(edit bench, [Focus { at: vec2(0, 0) }])
+  retime(edit bench, [Ladder { at: vec2(0, -20) }])
+  retime(edit bench, [Ladder { at: vec2(0, 0) }])
   expect bench.speakers[0].step == 5
 }

@@ -7,10 +7,10 @@ import ./world { World }
 const reach: F32 = 3.5
 pub const half_row: F32 = 6.5
 
-// A row belongs to the ladder of one focus, and `offset` leads to it from there. A stray is a bead
-// that floats outside every ladder. A speaker is moved by its dial, and aimed by its horn.
+// A row belongs to one ladder, and `offset` leads to it from that ladder's middle. A stray is a
+// bead that floats outside every ladder. A speaker is moved by its dial, and aimed by its horn.
 pub type Target =
-  | row(focus: Int, offset: Vec2)
+  | row(ladder: Int, offset: Vec2)
   | stray(at: Vec2)
   | dial(speaker: Int)
   | horn(speaker: Int)
@@ -40,13 +40,13 @@ fn reflector_near(rig: Rig, at: Vec2) -> Target? {
 
 fn row_near(world: World, at: Vec2) -> Target? {
   var nearest: Target? = none, least = F32.infinity()
-  for index, focus in world.foci {
-    for rung in focus.rungs() {
+  for index, ladder in world.ladders {
+    for rung in ladder.rungs() {
       away = at - rung
       is_on_row =
-        away.dot(focus.axis).abs() < reach and away.cross(focus.axis).abs() < half_row + reach
+        away.dot(ladder.axis).abs() < reach and away.cross(ladder.axis).abs() < half_row + reach
       if is_on_row and away.length() < least {
-        nearest = Target.row(index, rung - focus.at)
+        nearest = Target.row(index, rung - ladder.at)
         least = away.length()
       }
     }
@@ -58,8 +58,8 @@ fn row_near(world: World, at: Vec2) -> Target? {
 fn stray_near(world: World, at: Vec2) -> Target? {
   bead = try world.beads.all.first_where(it => not it.is_fallen and (it.at - at).length() < reach)
 
-  // The whole pattern around a lone focus moves with it, and a second focus would only upset that.
-  if world.foci is [lone] and (bead.at - lone.at).length() < 30 {
+  // The whole pattern around a lone ladder moves with it, and a second would only upset that.
+  if world.ladders is [lone] and (bead.at - lone.at).length() < 30 {
     return Target.row(0, bead.at - lone.at)
   }
 

@@ -5,12 +5,12 @@ import ./errands { Attempt }
 import ./hand { Tool }
 import ./material { Material }
 import ./session
-import ./world { most_foci }
+import ./world { most_ladders }
 
 table hint(tool: Tool) -> Text {
   :carry     => "Drag a row to carry it. Heavy beads fall out if you hurry."
   :pour      => "Hold to pour. A green ring marks a trap that's safe for this kind of bead."
-  :trap      => "Press to ask for a new ladder of traps. Up to {most_foci} share the speakers."
+  :trap      => "Press to ask for a new ladder of traps. Up to {most_ladders} share the speakers."
   :speakers  => "Draw a line of speakers, up to {most_speakers} in all. Carry moves a dial, or aims a horn."
   :reflector => "Drag from end to end, for up to {most_reflectors} plates. Carry moves a plate, or one end."
   :remove    => "Press a ladder or a reflector, or sweep over speakers."

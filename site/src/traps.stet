@@ -8,7 +8,7 @@ import ./motion { bead_radius, limited }
 import ./rig { Rig, plate_radius }
 import ./safety { Reading, SafeTrap }
 import ./sound { force_at }
-import ./steering { Focus }
+import ./steering { Ladder }
 import ./world { step_seconds, steps_per_second }
 
 // This bounds the work when beads are strewn all over the chamber.
@@ -46,11 +46,11 @@ pub spec fn is_heaviest(kind: Material, center: Vec2, floating: [Bead], poured: 
 
 // Each trap is judged for the heaviest bead in it, or for the kind being poured if that's heavier.
 // Nothing is remembered from the frame before, so a mark can't outlast its trap.
-pub fn find_safe(rig: Rig, foci: [Focus], beads: [Bead], poured: Material) -> List<SafeTrap> {
+pub fn find_safe(rig: Rig, ladders: [Ladder], beads: [Bead], poured: Material) -> List<SafeTrap> {
   claim every trap in result { is_rightly_marked(trap, rig, beads, poured) }
 
   floating = beads.filter(bead => not bead.is_fallen)
-  judged = survey(rig, foci, floating, poured).filter_map(reading => {
+  judged = survey(rig, ladders, floating, poured).filter_map(reading => {
     SafeTrap.judge(reading, heaviest_near(reading.at, floating, poured))
   })
 
@@ -59,13 +59,13 @@ pub fn find_safe(rig: Rig, foci: [Focus], beads: [Bead], poured: Material) -> Li
   })
 }
 
-export fn survey(rig: Rig, foci: [Focus], floating: [Bead], poured: Material) -> List<Reading> {
+export fn survey(rig: Rig, ladders: [Ladder], floating: [Bead], poured: Material) -> List<Reading> {
   claim every reading in result {
     is_measured(reading, rig) and is_in_the_open(reading.at, rig)
   }
 
   var found = List<Vec2>()
-  for start in starts(foci, floating) {
+  for start in starts(ladders, floating) {
     invariant every place in found { chamber.is_in_air(place) }
 
     center = center_near(rig, start, floating, poured) else continue
@@ -83,8 +83,8 @@ fn has_room_for_bead(rig: Rig, at: Vec2) -> Bool {
   rig.reflectors.all(plate => (at - plate.nearest_point(at)).length() > bead_radius + plate_radius)
 }
 
-fn starts(foci: [Focus], floating: [Bead]) -> List<Vec2> {
-  var places = foci.flat_map(focus => focus.rungs())
+fn starts(ladders: [Ladder], floating: [Bead]) -> List<Vec2> {
+  var places = ladders.flat_map(ladder => ladder.rungs())
   for bead in floating {
     if places.size < most_searches and not has_near(places, bead.at, row_reach) {
       places.push(bead.at)

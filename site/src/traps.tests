@@ -6,7 +6,7 @@ import ./world { World }
 
 fn marked(layout: Layout, held: [Bead], poured: Material) -> List<SafeTrap> {
   bench = World(layout)
-  find_safe(bench.rig, bench.foci, held, poured)
+  find_safe(bench.rig, bench.ladders, held, poured)
 }
 
 test "a bead that's set down anywhere inside a safe trap's ring stays there" {
@@ -36,7 +36,7 @@ test "a trap loses its mark while it has a bead that it can't bear" {
   expect not marked(:banks, [heavy], :foam).any(trap => trap.at == weak.at)
 }
 
-test "a trap that no focus asked for is found by the bead in it" {
+test "a trap that's on no ladder is found by the bead in it" {
   stray = Bead { material: :wood, at: vec2(1, 6), velocity: Vec2.zero() }
   found = find_safe(World(:banks).rig, [], [stray], :foam)
   expect found.size == 1 and found[0].material == :wood
@@ -54,7 +54,7 @@ test "a ring is centered for the heaviest bead in it, though a lighter one led t
 fn with_plates(layout: Layout, plates: [Reflector]) -> World {
   var bench = layout.rig()
   bench.reflectors.extend(plates)
-  World.of(bench, layout.foci())
+  World.of(bench, layout.ladders())
 }
 
 // This goes by every degree of each ring, and not by the places that the program measures.
@@ -112,7 +112,7 @@ type Rung = Int where -4 <= it <= 4
 // A plate that starts beside a rung. `start` is in tenths of a millimeter, and `run` in whole ones.
 data Stroke { rung: Rung, start: (Offset, Offset), run: (Offset, Offset) }
 
-fn Stroke.plate(self, ladder: Focus) -> Reflector {
+fn Stroke.plate(self, ladder: Ladder) -> Reflector {
   from = ladder.rung(@rung) + vec2(F32(@start.0), F32(@start.1)) / 10
   run = vec2(F32(@run.0), F32(@run.1))
   Reflector { from, to: from + (run.normalize() else vec2(0, 1)) * max(run.length(), 10) }
@@ -125,48 +125,48 @@ test "a lone bead at a ring's center stays inside it and floats, wherever the re
   second: Stroke?,
 ) {
   set_time_limit(4m)
-  var plates: List<Reflector> = [first.plate(layout.foci()[0])]
-  if second is some(stroke) { plates.push(stroke.plate(layout.foci()[0])) }
+  var plates: List<Reflector> = [first.plate(layout.ladders()[0])]
+  if second is some(stroke) { plates.push(stroke.plate(layout.ladders()[0])) }
   expect_rings_to_hold(with_plates(layout, plates), kind)
 }
 
-// A line of speakers, drawn as the hand draws one. They may then all be aimed at the first focus.
+// A line of speakers, drawn as the hand draws one. They may then all be aimed at the first ladder.
 data Line { from: Vec2, to: Vec2, is_aimed: Bool = true }
 
 fn line(from: Vec2, to: Vec2) -> Line { Line { from, to } }
 
-fn drawn_bench(lines: [Line], foci: [Vec2]) -> World {
+fn drawn_bench(lines: [Line], ladders: [Vec2]) -> World {
   var bench = Rig {}
   for stroke in lines {
     first = bench.speakers.size
     if not arranging.add_speaker(edit bench, stroke.from) { continue }
     arranging.extend_line(edit bench, stroke.to)
     if stroke.is_aimed {
-      for edit speaker in bench.speakers[first..] { arranging.aim(edit speaker, foci[0]) }
+      for edit speaker in bench.speakers[first..] { arranging.aim(edit speaker, ladders[0]) }
     }
   }
 
-  World.of(bench, foci.map(at => Focus { at }))
+  World.of(bench, ladders.map(at => Ladder { at }))
 }
 
 // On these benches, the waves would push back from below if they went on into the tray.
 test "no ring dips into the tray, where there's no sound to bear a bead" {
-  (first, second, focus) = each(
+  (first, second, ladder) = each(
     (line(vec2(65, -5), vec2(43, 20)), line(vec2(87, 48), vec2(-49, 48)), vec2(29, 47)),
     (line(vec2(29, 48), vec2(-39, 22)), line(vec2(-87, 48), vec2(-11, 48)), vec2(-39, 48)),
   )
-  rings = drawn_bench([first, second], [focus]).safe_traps(:foam)
+  rings = drawn_bench([first, second], [ladder]).safe_traps(:foam)
   expect not rings.is_empty() and rings.all(trap => trap.at.y + 1.5 <= 51)
 }
 
 // Generated speakers make such a trap about once in a thousand rings.
 test "a swirl beside a line of speakers has no ring, though there's no reflector" {
-  (first, second, focus) = each(
+  (first, second, ladder) = each(
     (line(vec2(-87, 23), vec2(-87, -48)), line(vec2(-80, -48), vec2(-50, 41)), vec2(-50, 2)),
     (line(vec2(87, 48), vec2(-35, -48)), line(vec2(66, 48), vec2(-10, -30)), vec2(53, 25)),
     (line(vec2(22, -48), vec2(-59, 48)), line(vec2(-87, 48), vec2(-87, -48)), vec2(-67, 6)),
   )
-  stage = drawn_bench([first, second], [focus])
+  stage = drawn_bench([first, second], [ladder])
   expect not stage.safe_traps(:foam).is_empty()
   expect_rings_to_hold(stage, :foam)
 }
@@ -174,14 +174,14 @@ test "a swirl beside a line of speakers has no ring, though there's no reflector
 // From the very center, these take 12 to 26 seconds to work a bead out.
 test "a trap that throws its bead out slowly has no ring" {
   set_time_limit(2m)
-  (first, second, focus) = each(
+  (first, second, ladder) = each(
     (line(vec2(77, -1), vec2(17, 48)), line(vec2(-32, 20), vec2(36, -45)), vec2(13, -1)),
     (line(vec2(87, 15), vec2(-7, 7)), line(vec2(-3, -42), vec2(80, -48)), vec2(43, -11)),
     (line(vec2(48, 21), vec2(45, 11)), line(vec2(39, -33), vec2(87, 22)), vec2(57, 13)),
     (line(vec2(45, 48), vec2(-18, -7)), line(vec2(35, -43), vec2(87, 16)), vec2(52, 1)),
     (line(vec2(2, 48), vec2(-69, 48)), line(vec2(-52, 33), vec2(-32, 17)), vec2(-39, 29)),
   )
-  expect_rings_to_hold(drawn_bench([first, second], [focus]), :foam)
+  expect_rings_to_hold(drawn_bench([first, second], [ladder]), :foam)
 }
 
 test "a trap that's so near a wall that the wall shoves its bead out has no ring" {
@@ -197,7 +197,7 @@ test "a trap that's so near a wall that the wall shoves its bead out has no ring
 
 // The valley is narrow enough to pass between two of the twenty measurements.
 test "a trap with a valley that leads out of it has no ring" {
-  stage = World.of(Layout.ring.rig(), [Focus { at: vec2(4, 24) }])
+  stage = World.of(Layout.ring.rig(), [Ladder { at: vec2(4, 24) }])
   (center, valley) = (vec2(1.81, 11.04), vec2(1.489, -0.183))
   expect force_at(stage.rig, center + valley).dot(valley) > 0
   expect stage.safe_traps(:foam).any(trap => (trap.at - vec2(4, 24)).length() < 1)
@@ -210,16 +210,16 @@ test "every ring pushes back from all sides, wherever a layout's ladder is" (
   kind: Material,
 ) {
   set_time_limit(4m)
-  expect_rings_to_push_back(World.of(layout.rig(), [Focus { at: from_offsets(place) }]), kind)
+  expect_rings_to_push_back(World.of(layout.rig(), [Ladder { at: from_offsets(place) }]), kind)
 }
 
 // The force changes so sharply there that the measurements on either side give no warning.
 test "a ring that passes close by a speaker pushes back there too" {
-  (first, second, focus) = each(
+  (first, second, ladder) = each(
     (line(vec2(-78, 42), vec2(-87, -42)), line(vec2(-61, -47), vec2(-31, -13)), vec2(-66, -13)),
     (line(vec2(87, -48), vec2(87, 14)), line(vec2(47, 10), vec2(75, -48)), vec2(68, -24)),
   )
-  expect_rings_to_push_back(drawn_bench([first, second], [focus]), :foam)
+  expect_rings_to_push_back(drawn_bench([first, second], [ladder]), :foam)
 }
 
 type Degrees = Int where 0 <= it < 360
@@ -228,12 +228,12 @@ type Few<T> = List<T> where it.size <= 4
 
 fn from_offsets(offsets: (Offset, Offset)) -> Vec2 { vec2(F32(offsets.0), F32(offsets.1)) }
 
-// A line across one side of a focus. `bend` turns it about the focus, in degrees.
+// A line across one side of a ladder. `bend` turns it about the ladder, in degrees.
 data Flank { distance: Reach, half_length: Reach, bend: Offset, is_aimed: Bool }
 
-fn Flank.line(self, focus: Vec2, bearing: Int) -> Line {
+fn Flank.line(self, ladder: Vec2, bearing: Int) -> Line {
   outward = shading.direction(F32(bearing + @bend).to_radians())
-  (middle, half) = (focus + outward * F32(@distance), outward.perpendicular() * F32(@half_length))
+  (middle, half) = (ladder + outward * F32(@distance), outward.perpendicular() * F32(@half_length))
   Line { from: middle - half, to: middle + half, is_aimed: @is_aimed }
 }
 
@@ -249,15 +249,15 @@ test "a lone bead at a ring's center stays inside it and floats, on a bench that
   kind: Material,
 ) {
   set_time_limit(4m)
-  focus = chamber.nearest_in_air(from_offsets(place) * vec2(3, 1.7))
-  var lines: List<Line> = [flanks.0.line(focus, bearing), flanks.1.line(focus, bearing + 180)]
-  if third is some((flank, its_bearing)) { lines.push(flank.line(focus, its_bearing)) }
+  ladder = chamber.nearest_in_air(from_offsets(place) * vec2(3, 1.7))
+  var lines: List<Line> = [flanks.0.line(ladder, bearing), flanks.1.line(ladder, bearing + 180)]
+  if third is some((flank, its_bearing)) { lines.push(flank.line(ladder, its_bearing)) }
 
-  var foci: List<Vec2> = [focus]
-  for offsets in other_ladders { foci.push(focus + from_offsets(offsets)) }
-  var stage = drawn_bench(lines, foci)
-  if stroke is some(drawn) { stage.rig.reflectors.push(drawn.plate(stage.foci[0])) }
-  for (material, offsets) in strays { stage.pour(material, focus + from_offsets(offsets)) }
+  var ladders: List<Vec2> = [ladder]
+  for offsets in other_ladders { ladders.push(ladder + from_offsets(offsets)) }
+  var stage = drawn_bench(lines, ladders)
+  if stroke is some(drawn) { stage.rig.reflectors.push(drawn.plate(stage.ladders[0])) }
+  for (material, offsets) in strays { stage.pour(material, ladder + from_offsets(offsets)) }
   stage.step()
   expect_rings_to_hold(stage, kind)
 }

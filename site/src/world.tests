@@ -111,7 +111,7 @@ test "no bead is fallen above the tray if the only reflector is a steep one" (
   extra: Handful,
 ) {
   set_time_limit(4m)
-  var stage = World.of(Layout.banks.rig(), [Focus { at: Vec2.zero() }])
+  var stage = World.of(Layout.banks.rig(), [Ladder { at: Vec2.zero() }])
   stage.stock()
   (center, half) = (vec2(scaled(shift, 5), 0), vec2(scaled(lean, 20), 48))
   stage.rig.reflectors.push(Reflector { from: center - half, to: center + half })

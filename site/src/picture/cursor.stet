@@ -21,16 +21,16 @@ pub fn outlines(world: World, hand: Hand) -> List<Outline> {
 
 // Shows which ladder the arrow keys move.
 pub fn keyed_ladder(world: World) -> List<Outline> {
-  focus = world.foci.last() else return []
-  (from, to) = (focus.rung(-rungs_each_way), focus.rung(rungs_each_way))
+  ladder = world.ladders.last() else return []
+  (from, to) = (ladder.rung(-rungs_each_way), ladder.rung(rungs_each_way))
   [Outline { from, to, radius: half_row + 3, color: chalk.with_alpha(0.45) }]
 }
 
 fn around(world: World, target: Target, pointer: Vec2, color: Rgba) -> Outline {
   match target {
     :row(index, offset) => {
-      focus = world.foci[index]
-      (middle, half) = (focus.at + offset, focus.axis.perpendicular() * half_row)
+      ladder = world.ladders[index]
+      (middle, half) = (ladder.at + offset, ladder.axis.perpendicular() * half_row)
       Outline { from: middle - half, to: middle + half, radius: 2.6, color }
     }
     :stray(at) => ring(at, 2.6, color)
