@@ -42,14 +42,14 @@ pub fn Errand.hoop(self) -> Vec2 { route(self).1 }
 pub fn Errand.next(self) -> Errand? { Errand.all.get(Int(self) + 1) }
 
 pub fn Errand.set_up(self) -> World {
-  var bench = @layout.rig()
+  var rig = @layout.rig()
   if self == :wall {
-    bench.reflectors.push(Reflector { from: vec2(0, 2), to: vec2(0, 38) })
+    rig.reflectors.push(Reflector { from: vec2(0, 2), to: vec2(0, 38) })
   }
 
-  var stage = World.of(bench, [Ladder { at: route(self).0 }])
-  stage.stock()
-  stage
+  var world = World.of(rig, [Ladder { at: route(self).0 }])
+  world.stock()
+  world
 }
 
 // `steps_held` goes on counting once the errand is done, which times the celebration.
@@ -63,8 +63,8 @@ pub Attempt is Json
 
 pub fn Attempt.new(errand: Errand) -> Attempt { Attempt { errand } }
 
-pub fn Attempt.step(edit self, stage: World) {
-  @in_hoop = stage.beads.all.count(bead => {
+pub fn Attempt.step(edit self, world: World) {
+  @in_hoop = world.beads.all.count(bead => {
     is_inside = (bead.at - @errand.hoop()).length() < hoop_radius
     is_inside and bead.material == @errand.cargo and not bead.is_fallen
   })
@@ -77,7 +77,7 @@ pub fn Attempt.progress(self) -> F32 { F32(@steps_held) / steps_to_hold }
 
 pub fn Attempt.is_done(self) -> Bool { @steps_held >= steps_to_hold }
 
-pub fn Attempt.is_lost(self, stage: World) -> Bool {
-  afloat = stage.beads.all.count(bead => bead.material == @errand.cargo and not bead.is_fallen)
+pub fn Attempt.is_lost(self, world: World) -> Bool {
+  afloat = world.beads.all.count(bead => bead.material == @errand.cargo and not bead.is_fallen)
   afloat < @errand.wanted and not @is_done()
 }

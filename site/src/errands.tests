@@ -1,14 +1,14 @@
 import ./hand { Hand, Tool }
 import ./motion
 
-type Game { stage: World, attempt: Attempt, hand: Hand = Hand() }
+type Game { world: World, attempt: Attempt, hand: Hand = Hand() }
 
-fn Game.new(errand: Errand) -> Game { Game { stage: errand.set_up(), attempt: Attempt(errand) } }
+fn Game.new(errand: Errand) -> Game { Game { world: errand.set_up(), attempt: Attempt(errand) } }
 
 fn Game.wait(edit self, steps: Int) {
   for _ in 0..steps {
-    @stage.step()
-    @attempt.step(@stage)
+    @world.step()
+    @attempt.step(@world)
   }
 }
 
@@ -16,16 +16,16 @@ fn Game.wait(edit self, steps: Int) {
 fn Game.drag(edit self, path: [Vec2], tool: Tool = :carry, speed: F32 = 20) {
   @hand.choose(tool)
   var at = path[0]
-  @hand.press(edit @stage, at)
+  @hand.press(edit @world, at)
   for corner in path {
     while (corner - at).length() > 0.01 {
       at += motion.limited(corner - at, speed / 60)
-      @hand.move(edit @stage, at)
+      @hand.move(edit @world, at)
       @wait(1)
     }
   }
 
-  @hand.release(edit @stage)
+  @hand.release(edit @world)
   @wait(120)
 }
 
@@ -38,7 +38,7 @@ fn after_straight_drag(errand: Errand, speed: F32) -> Game {
 test "no errand is done or lost by waiting" {
   var game = Game(Errand.all[each(0..5)])
   game.wait(180)
-  expect not game.attempt.is_done() and not game.attempt.is_lost(game.stage)
+  expect not game.attempt.is_done() and not game.attempt.is_lost(game.world)
 }
 
 test "the first delivery takes one drag" {
@@ -50,7 +50,7 @@ test "the first delivery takes one drag" {
 test "a steady hand delivers the glass, and a hasty one loses it" {
   expect after_straight_drag(:steady, 30).attempt.is_done()
   hasty = after_straight_drag(:steady, 150)
-  expect hasty.attempt.is_lost(hasty.stage)
+  expect hasty.attempt.is_lost(hasty.world)
 }
 
 test "the later errands need more than a straight drag" {
@@ -79,12 +79,12 @@ test "more speakers bring the far hoop within reach" {
 }
 
 test "beads have to stay in the hoop for a whole second" {
-  var stage = World(:empty), attempt = Attempt(:first)
-  for _ in 0..4 { stage.pour(:wood, Errand.first.hoop()) }
-  for _ in 0..59 { attempt.step(stage) }
+  var world = World(:empty), attempt = Attempt(:first)
+  for _ in 0..4 { world.pour(:wood, Errand.first.hoop()) }
+  for _ in 0..59 { attempt.step(world) }
   attempt.step(World(:empty))
-  for _ in 0..59 { attempt.step(stage) }
+  for _ in 0..59 { attempt.step(world) }
   expect not attempt.is_done()
-  attempt.step(stage)
+  attempt.step(world)
   expect attempt.is_done()
 }

@@ -69,7 +69,7 @@ pub fn shelved_bench(id: Str) -> Bench? {
 spec fn may_go(id: Str, found: Text?, agreed: Entry?) -> Bool {
   text = found else return true
   there = Entry.read(id, text)
-  agreed is some(asked) and there.bench == asked.bench and there.place() == asked.place()
+  agreed is some(asked) and there.bench == asked.bench and there.rank() == asked.rank()
 }
 
 // `taken` has the bench that's in the way.

@@ -2,8 +2,8 @@ import ./layouts { Layout }
 import ./material { Material }
 import ./steering { Ladder }
 
-fn run(edit beads: Beads, bench: Rig, seconds: Int) {
-  for _ in 0..seconds * 60 { step(edit beads, bench, 1.0 / 60.0) }
+fn run(edit beads: Beads, rig: Rig, seconds: Int) {
+  for _ in 0..seconds * 60 { step(edit beads, rig, 1.0 / 60.0) }
 }
 
 test "in silence a bead falls to the bottom of the tray, and stays between the walls" {
@@ -15,13 +15,13 @@ test "in silence a bead falls to the bottom of the tray, and stays between the w
 }
 
 test "beads that are poured near a trap gather into a level row, and come to rest" {
-  var bench = Layout.banks.rig(), beads = Beads()
-  steering.retime(edit bench, [Ladder { at: vec2(20, 5) }])
+  var rig = Layout.banks.rig(), beads = Beads()
+  steering.retime(edit rig, [Ladder { at: vec2(20, 5) }])
   for k in 0..5 {
     beads.pour(:foam, vec2(14 + F32(k) * 3, 4 + F32(k % 3)), Vec2.zero())
   }
 
-  run(edit beads, bench, 3)
+  run(edit beads, rig, 3)
   for k, bead in beads.all.sorted_by(bead => bead.at.x) {
     expect (bead.at - vec2(20 + F32(k - 2) * 1.8, 5)).length() < 0.4
     expect bead.velocity.length() < 5
@@ -44,25 +44,25 @@ test "a full chamber's beads, poured on one spot, all settle in the tray" {
 }
 
 test "a bead comes to rest even in the tightest trap that a ring can make" {
-  var bench = Layout.ring.rig(), beads = Beads()
-  for edit speaker in bench.speakers { speaker.at = speaker.at * 0.5 }
-  steering.retime(edit bench, [Ladder { at: Vec2.zero() }])
+  var rig = Layout.ring.rig(), beads = Beads()
+  for edit speaker in rig.speakers { speaker.at = speaker.at * 0.5 }
+  steering.retime(edit rig, [Ladder { at: Vec2.zero() }])
   beads.pour(:foam, vec2(0.3, 0.3), Vec2.zero())
-  run(edit beads, bench, 4)
+  run(edit beads, rig, 4)
   expect beads.all[0].at.length() < 0.1 and beads.all[0].velocity.length() < 1
 }
 
 // Rings are judged by `force_at`, so it has to be what moves a bead, down to the tray's silence.
 test "a still bead starts off just as the measured force and its weight push it" {
-  var bench = Layout.bowls.rig()
-  for edit speaker in bench.speakers { speaker.facing = vec2(0, 1) }
+  var rig = Layout.bowls.rig()
+  for edit speaker in rig.speakers { speaker.facing = vec2(0, 1) }
   kind = each(Material.foam, :glass)
   at = vec2(each(-31.0, 2.0), each(-20.0, 3.0, 50.9, 51.1, 55.0))
-  force = sound.force_at(bench, at)
+  force = sound.force_at(rig, at)
   expect (force == Vec2.zero()) == (at.y > 51)
 
   moment: F32 = 0.0001
-  bead = after_step([Bead { material: kind, at, velocity: Vec2.zero() }], bench, moment)[0]
+  bead = after_step([Bead { material: kind, at, velocity: Vec2.zero() }], rig, moment)[0]
   in_weights = bead.velocity * (F32(kind.mass) / (gravity * moment))
   expect (in_weights - force - vec2(0, F32(kind.mass))).length() < 0.05
 }

@@ -6,7 +6,7 @@ pub const most_benches = 12
 pub const longest_name = 30
 
 // This has the first line of an entry's text to itself, so a bench that's cut short keeps its name
-// and its place. A newer bench has a higher `number`. One that's been renamed has the `first_id`
+// and its rank. A newer bench has a higher `number`. One that's been renamed has the `first_id`
 // that it was saved under.
 data Label { name: Text, number: Int, first_id: Text? = none }
 Label is Json { is_saved = true }
@@ -30,21 +30,22 @@ pub fn Entry.new(name: Str, bench: Str, others: [Entry]) -> Entry {
   Entry { id: id_of(name), name, number: highest.checked_add(1) else highest, bench }
 }
 
-// Two entries can have one number, if two tabs saved at once or their labels are damaged. Their
-// first ids then decide their order, so that renaming one doesn't move it.
-pub fn Entry.place(self) -> (Int, Text) { (@number, @first_id else @id) }
+// The shelf is listed by rank, highest first. Two entries can have one number, if two tabs saved at
+// once or their labels are damaged. Their first ids then decide their order, so that renaming one
+// doesn't move it.
+pub fn Entry.rank(self) -> (Int, Text) { (@number, @first_id else @id) }
 
 pub fn Entry.renamed(self, name: Str) -> Entry {
   claim result.id == id_of(name) and result.name == name
-  claim result.bench == @bench and result.place() == @place()
+  claim result.bench == @bench and result.rank() == @rank()
 
   Entry { ..self, id: id_of(name), name, first_id: @first_id else @id }
 }
 
-// A bench stays the same through renaming. Its place alone wouldn't tell, since the newest bench's
+// A bench stays the same through renaming. Its rank alone wouldn't tell, since the newest bench's
 // number is used again once it's deleted.
 pub fn Entry.is_same_bench_as(self, other: Entry) -> Bool {
-  @place() == other.place() and @bench == other.bench
+  @rank() == other.rank() and @bench == other.bench
 }
 
 // Whether this bench is among `entries`, but only under another id.
@@ -73,7 +74,7 @@ pub fn Entry.read(id: Str, text: Str) -> Entry {
 
 pub fn newest_first(entries: [Entry]) -> List<Entry> {
   claim is_permutation(result, entries)
-  claim every k in 1..result.size { result[k].place() <= result[k - 1].place() }
+  claim every k in 1..result.size { result[k].rank() <= result[k - 1].rank() }
 
-  entries.sorted_by(entry => entry.place()).reversed()
+  entries.sorted_by(entry => entry.rank()).reversed()
 }

@@ -295,7 +295,7 @@ fn pictures(tab: BrowserTab) -> List<Text> {
   [1, 2, 3].map(row => tab.name_of(css(".benches li:nth-child({row}) svg")))
 }
 
-test "a renamed bench keeps its place and picture, and the chamber and next visit are as they were" {
+test "a renamed bench keeps its rank and picture, and the chamber and next visit are as they were" {
   set_time_limit(4m)
   tab = open_with_three()
   (kept, ring, pictured) = (tab.stored(:local, "bench"), bench_text(tab, "try 2"), pictures(tab))

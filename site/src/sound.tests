@@ -52,15 +52,15 @@ fn pressure(rig: Rig, at: Vec2) -> Vec2 { listen(rig.speakers, rig.reflectors, a
 
 test "the force is within a tenth of the slope of the textbook's potential" {
   aslant = Speaker { at: vec2(-40, -30), facing: vec2(0.8, 0.6), step: 11 }
-  bench = Rig { speakers: [upper, aslant], reflectors: [plate] }
+  rig = Rig { speakers: [upper, aslant], reflectors: [plate] }
   var error: F32 = 0, total: F32 = 0
   for k in 0..100 {
     at = vec2(F32(k % 10) - 5, F32(k / 10) - 5)
     slope = vec2(
-      potential(bench, at + vec2(0.1, 0)) - potential(bench, at - vec2(0.1, 0)),
-      potential(bench, at + vec2(0, 0.1)) - potential(bench, at - vec2(0, 0.1)),
+      potential(rig, at + vec2(0.1, 0)) - potential(rig, at - vec2(0.1, 0)),
+      potential(rig, at + vec2(0, 0.1)) - potential(rig, at - vec2(0, 0.1)),
     ) / 0.2
-    error += (force_at(bench, at) + slope).length()
+    error += (force_at(rig, at) + slope).length()
     total += slope.length()
   }
 

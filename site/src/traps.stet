@@ -21,10 +21,10 @@ const row_reach: F32 = 5.5
 const trial_seconds = 10
 
 // What a ring stands for, beyond the test that its measurements have passed.
-pub spec fn is_rightly_marked(trap: SafeTrap, rig: Rig, beads: [Bead], poured: Material) -> Bool {
+pub spec fn is_rightly_marked(trap: SafeTrap, rig: Rig, beads: [Bead], jar: Material) -> Bool {
   is_measured(trap.reading(), rig)
     and is_in_the_open(trap.at, rig)
-    and is_heaviest(trap.material, trap.at, beads.filter(bead => not bead.is_fallen), poured)
+    and is_heaviest(trap.material, trap.at, beads.filter(bead => not bead.is_fallen), jar)
 }
 
 pub spec fn is_measured(reading: Reading, rig: Rig) -> Bool {
@@ -36,22 +36,22 @@ pub spec fn is_in_the_open(at: Vec2, rig: Rig) -> Bool {
     and every plate in rig.reflectors { (at - plate.nearest_point(at)).length() >= 1.6 }
 }
 
-// Whether this is the heaviest of the kind being poured and the beads within 5.5 mm.
-pub spec fn is_heaviest(kind: Material, center: Vec2, floating: [Bead], poured: Material) -> Bool {
+// Whether this is the heaviest of the jar's kind and the beads within 5.5 mm.
+pub spec fn is_heaviest(kind: Material, center: Vec2, floating: [Bead], jar: Material) -> Bool {
   row = floating.filter(bead => (bead.at - center).length() < 5.5)
-  (kind == poured or any bead in row { bead.material == kind })
-    and poured.mass <= kind.mass
+  (kind == jar or any bead in row { bead.material == kind })
+    and jar.mass <= kind.mass
     and every bead in row { bead.material.mass <= kind.mass }
 }
 
-// Each trap is judged for the heaviest bead in it, or for the kind being poured if that's heavier.
+// Each trap is judged for the heaviest bead in it, or for the jar's kind if that's heavier.
 // Nothing is remembered from the frame before, so a mark can't outlast its trap.
-pub fn find_safe(rig: Rig, ladders: [Ladder], beads: [Bead], poured: Material) -> List<SafeTrap> {
-  claim every trap in result { is_rightly_marked(trap, rig, beads, poured) }
+pub fn find_safe(rig: Rig, ladders: [Ladder], beads: [Bead], jar: Material) -> List<SafeTrap> {
+  claim every trap in result { is_rightly_marked(trap, rig, beads, jar) }
 
   floating = beads.filter(bead => not bead.is_fallen)
-  judged = survey(rig, ladders, floating, poured).filter_map(reading => {
-    SafeTrap.judge(reading, heaviest_near(reading.at, floating, poured))
+  judged = survey(rig, ladders, floating, jar).filter_map(reading => {
+    SafeTrap.judge(reading, heaviest_near(reading.at, floating, jar))
   })
 
   judged.filter(trap => {
@@ -59,7 +59,7 @@ pub fn find_safe(rig: Rig, ladders: [Ladder], beads: [Bead], poured: Material) -
   })
 }
 
-export fn survey(rig: Rig, ladders: [Ladder], floating: [Bead], poured: Material) -> List<Reading> {
+export fn survey(rig: Rig, ladders: [Ladder], floating: [Bead], jar: Material) -> List<Reading> {
   claim every reading in result {
     is_measured(reading, rig) and is_in_the_open(reading.at, rig)
   }
@@ -68,7 +68,7 @@ export fn survey(rig: Rig, ladders: [Ladder], floating: [Bead], poured: Material
   for start in starts(ladders, floating) {
     invariant every place in found { chamber.is_in_air(place) }
 
-    center = center_near(rig, start, floating, poured) else continue
+    center = center_near(rig, start, floating, jar) else continue
     if chamber.is_in_air(center) and not has_near(found, center, 2) { found.push(center) }
   }
 
@@ -112,10 +112,10 @@ fn heaviest_near(center: Vec2, floating: [Bead], at_least: Material) -> Material
 
 // A heavier bead hangs lower. The search may end among other beads than it began with, and is then
 // finished for the heaviest of those.
-fn center_near(rig: Rig, start: Vec2, floating: [Bead], poured: Material) -> Vec2? {
-  expected = heaviest_near(start, floating, poured)
+fn center_near(rig: Rig, start: Vec2, floating: [Bead], jar: Material) -> Vec2? {
+  expected = heaviest_near(start, floating, jar)
   center = try balance_point(rig, start, expected)
-  found = heaviest_near(center, floating, poured)
+  found = heaviest_near(center, floating, jar)
   if found == expected { center } else { balance_point(rig, center, found) }
 }
 
@@ -209,12 +209,12 @@ fn Spring.whirls_outward(self, material: Material) -> Bool {
 
 // The harm that a ring is there to prevent, in terms of the sound itself: a bead that sinks through
 // it, or slides out of its side or its top.
-pub proof fn holds_its_row(trap: SafeTrap, rig: Rig, beads: [Bead], poured: Material) {
-  require is_rightly_marked(trap, rig, beads, poured)
+pub proof fn holds_its_row(trap: SafeTrap, rig: Rig, beads: [Bead], jar: Material) {
+  require is_rightly_marked(trap, rig, beads, jar)
 
   spec bottom = trap.at + vec2(0, 1.5)
   spec lift = -force_at(rig, bottom).y
-  claim lift > F32(poured.mass) and bottom.y <= chamber.tray_top
+  claim lift > F32(jar.mass) and bottom.y <= chamber.tray_top
   claim every bead in beads {
     if not bead.is_fallen and (bead.at - trap.at).length() < 5.5 { lift > F32(bead.material.mass) }
   }

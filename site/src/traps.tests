@@ -4,20 +4,20 @@ import ./layouts { Layout }
 import ./rig { Reflector }
 import ./world { World }
 
-fn marked(layout: Layout, held: [Bead], poured: Material) -> List<SafeTrap> {
-  bench = World(layout)
-  find_safe(bench.rig, bench.ladders, held, poured)
+fn marked(layout: Layout, held: [Bead], jar: Material) -> List<SafeTrap> {
+  world = World(layout)
+  find_safe(world.rig, world.ladders, held, jar)
 }
 
 test "a bead that's set down anywhere inside a safe trap's ring stays there" {
   set_time_limit(2m)
   (layout, kind) = (each(Layout.banks, :bowls, :ring, :echo), each(Material.foam, :wood, :glass))
-  (bench, safe) = (World(layout).rig, marked(layout, [], kind))
+  (rig, safe) = (World(layout).rig, marked(layout, [], kind))
   expect not safe.is_empty()
   for turn, trap in safe {
     var held = Beads()
     held.pour(kind, trap.at + shading.direction(F32(turn)) * 1.4, Vec2.zero())
-    for _ in 0..600 { motion.step(edit held, bench, 1.0 / 60.0) }
+    for _ in 0..600 { motion.step(edit held, rig, 1.0 / 60.0) }
     expect (held.all[0].at - trap.at).length() < 1.5
   }
 }
@@ -43,40 +43,40 @@ test "a trap that's on no ladder is found by the bead in it" {
 }
 
 test "a ring is centered for the heaviest bead in it, though a lighter one led to it" {
-  bench = World(:banks).rig
+  rig = World(:banks).rig
   light = Bead { material: :foam, at: vec2(-1, 0), velocity: Vec2.zero() }
   heavy = Bead { material: :glass, at: vec2(5, 0), velocity: Vec2.zero() }
-  found = find_safe(bench, [], [light, heavy], :foam)
+  found = find_safe(rig, [], [light, heavy], :foam)
   expect found.size == 1 and found[0].material == :glass
-  expect (force_at(bench, found[0].at) - vec2(0, -6)).length() < 0.2
+  expect (force_at(rig, found[0].at) - vec2(0, -6)).length() < 0.2
 }
 
 fn with_plates(layout: Layout, plates: [Reflector]) -> World {
-  var bench = layout.rig()
-  bench.reflectors.extend(plates)
-  World.of(bench, layout.ladders())
+  var rig = layout.rig()
+  rig.reflectors.extend(plates)
+  World.of(rig, layout.ladders())
 }
 
 // This goes by every degree of each ring, and not by the places that the program measures.
-fn expect_rings_to_push_back(stage: World, jar: Material) {
-  for trap in stage.safe_traps(jar) {
+fn expect_rings_to_push_back(world: World, jar: Material) {
+  for trap in world.safe_traps(jar) {
     weight = vec2(0, F32(trap.material.mass))
     for degrees in 0..360 {
       outward = shading.direction(F32(degrees).to_radians())
-      force = force_at(stage.rig, trap.at + outward * 1.5)
+      force = force_at(world.rig, trap.at + outward * 1.5)
       expect force.dot(outward) < 0 and (force + weight).dot(outward) < 0
     }
   }
 }
 
 // This watches for far longer than the program's own trial does.
-fn expect_rings_to_hold(stage: World, jar: Material) {
-  expect_rings_to_push_back(stage, jar)
-  for trap in stage.safe_traps(jar) {
+fn expect_rings_to_hold(world: World, jar: Material) {
+  expect_rings_to_push_back(world, jar)
+  for trap in world.safe_traps(jar) {
     var held = Beads()
     held.pour(trap.material, trap.at, Vec2.zero())
-    for _ in 0..60 * world.steps_per_second {
-      motion.step(edit held, stage.rig, world.step_seconds)
+    for _ in 0..60 * steps_per_second {
+      motion.step(edit held, world.rig, step_seconds)
       expect (held.all[0].at - trap.at).length() < 1.5 and held.floating == 1
     }
   }
@@ -84,9 +84,9 @@ fn expect_rings_to_hold(stage: World, jar: Material) {
 
 test "a trap keeps its ring until a plate's tip comes within 1.6 mm of its center" {
   tip = vec2(0, each(1.5, 1.58, 1.61, 1.65, 1.75))
-  stage = with_plates(:banks, [Reflector { from: tip, to: vec2(0, 30) }])
-  expect stage.safe_traps(:foam).any(trap => trap.at.length() < 0.2) == (tip.y > 1.6)
-  expect_rings_to_hold(stage, :foam)
+  world = with_plates(:banks, [Reflector { from: tip, to: vec2(0, 30) }])
+  expect world.safe_traps(:foam).any(trap => trap.at.length() < 0.2) == (tip.y > 1.6)
+  expect_rings_to_hold(world, :foam)
 }
 
 // Generated plates make such a trap only once in a few thousand tries.
@@ -101,9 +101,9 @@ test "a trap that pushes inward all around, but throws its bead out, has no ring
     (Layout.echo, vec2(47, -19), vec2(34, 19)),
     (Layout.echo, vec2(-24, 22), vec2(-12, 0)),
   )
-  stage = with_plates(layout, [Reflector { from, to }])
-  expect not stage.safe_traps(:foam).is_empty()
-  expect_rings_to_hold(stage, :foam)
+  world = with_plates(layout, [Reflector { from, to }])
+  expect not world.safe_traps(:foam).is_empty()
+  expect_rings_to_hold(world, :foam)
 }
 
 type Offset = Int where -30 <= it <= 30
@@ -135,18 +135,18 @@ data Line { from: Vec2, to: Vec2, is_aimed: Bool = true }
 
 fn line(from: Vec2, to: Vec2) -> Line { Line { from, to } }
 
-fn drawn_bench(lines: [Line], ladders: [Vec2]) -> World {
-  var bench = Rig {}
+fn drawn_world(lines: [Line], ladders: [Vec2]) -> World {
+  var rig = Rig {}
   for stroke in lines {
-    first = bench.speakers.size
-    if not arranging.add_speaker(edit bench, stroke.from) { continue }
-    arranging.extend_line(edit bench, stroke.to)
+    first = rig.speakers.size
+    if not arranging.add_speaker(edit rig, stroke.from) { continue }
+    arranging.extend_line(edit rig, stroke.to)
     if stroke.is_aimed {
-      for edit speaker in bench.speakers[first..] { arranging.aim(edit speaker, ladders[0]) }
+      for edit speaker in rig.speakers[first..] { arranging.aim(edit speaker, ladders[0]) }
     }
   }
 
-  World.of(bench, ladders.map(at => Ladder { at }))
+  World.of(rig, ladders.map(at => Ladder { at }))
 }
 
 // On these benches, the waves would push back from below if they went on into the tray.
@@ -155,7 +155,7 @@ test "no ring dips into the tray, where there's no sound to bear a bead" {
     (line(vec2(65, -5), vec2(43, 20)), line(vec2(87, 48), vec2(-49, 48)), vec2(29, 47)),
     (line(vec2(29, 48), vec2(-39, 22)), line(vec2(-87, 48), vec2(-11, 48)), vec2(-39, 48)),
   )
-  rings = drawn_bench([first, second], [ladder]).safe_traps(:foam)
+  rings = drawn_world([first, second], [ladder]).safe_traps(:foam)
   expect not rings.is_empty() and rings.all(trap => trap.at.y + 1.5 <= 51)
 }
 
@@ -166,9 +166,9 @@ test "a swirl beside a line of speakers has no ring, though there's no reflector
     (line(vec2(87, 48), vec2(-35, -48)), line(vec2(66, 48), vec2(-10, -30)), vec2(53, 25)),
     (line(vec2(22, -48), vec2(-59, 48)), line(vec2(-87, 48), vec2(-87, -48)), vec2(-67, 6)),
   )
-  stage = drawn_bench([first, second], [ladder])
-  expect not stage.safe_traps(:foam).is_empty()
-  expect_rings_to_hold(stage, :foam)
+  world = drawn_world([first, second], [ladder])
+  expect not world.safe_traps(:foam).is_empty()
+  expect_rings_to_hold(world, :foam)
 }
 
 // From the very center, these take 12 to 26 seconds to work a bead out.
@@ -181,7 +181,7 @@ test "a trap that throws its bead out slowly has no ring" {
     (line(vec2(45, 48), vec2(-18, -7)), line(vec2(35, -43), vec2(87, 16)), vec2(52, 1)),
     (line(vec2(2, 48), vec2(-69, 48)), line(vec2(-52, 33), vec2(-32, 17)), vec2(-39, 29)),
   )
-  expect_rings_to_hold(drawn_bench([first, second], [ladder]), :foam)
+  expect_rings_to_hold(drawn_world([first, second], [ladder]), :foam)
 }
 
 test "a trap that's so near a wall that the wall shoves its bead out has no ring" {
@@ -190,18 +190,18 @@ test "a trap that's so near a wall that the wall shoves its bead out has no ring
     line(vec2(87, -48), vec2(87, -48)),
     line(vec2(23, -6), vec2(87, 22)),
   ]
-  stage = drawn_bench(lines, [vec2(85, -3)])
-  expect not stage.safe_traps(:wood).is_empty()
-  expect_rings_to_hold(stage, :wood)
+  world = drawn_world(lines, [vec2(85, -3)])
+  expect not world.safe_traps(:wood).is_empty()
+  expect_rings_to_hold(world, :wood)
 }
 
 // The valley is narrow enough to pass between two of the twenty measurements.
 test "a trap with a valley that leads out of it has no ring" {
-  stage = World.of(Layout.ring.rig(), [Ladder { at: vec2(4, 24) }])
+  world = World.of(Layout.ring.rig(), [Ladder { at: vec2(4, 24) }])
   (center, valley) = (vec2(1.81, 11.04), vec2(1.489, -0.183))
-  expect force_at(stage.rig, center + valley).dot(valley) > 0
-  expect stage.safe_traps(:foam).any(trap => (trap.at - vec2(4, 24)).length() < 1)
-  expect not stage.safe_traps(:foam).any(trap => (trap.at - center).length() < 1)
+  expect force_at(world.rig, center + valley).dot(valley) > 0
+  expect world.safe_traps(:foam).any(trap => (trap.at - vec2(4, 24)).length() < 1)
+  expect not world.safe_traps(:foam).any(trap => (trap.at - center).length() < 1)
 }
 
 test "every ring pushes back from all sides, wherever a layout's ladder is" (
@@ -219,7 +219,7 @@ test "a ring that passes close by a speaker pushes back there too" {
     (line(vec2(-78, 42), vec2(-87, -42)), line(vec2(-61, -47), vec2(-31, -13)), vec2(-66, -13)),
     (line(vec2(87, -48), vec2(87, 14)), line(vec2(47, 10), vec2(75, -48)), vec2(68, -24)),
   )
-  expect_rings_to_push_back(drawn_bench([first, second], [ladder]), :foam)
+  expect_rings_to_push_back(drawn_world([first, second], [ladder]), :foam)
 }
 
 type Degrees = Int where 0 <= it < 360
@@ -255,11 +255,11 @@ test "a lone bead at a ring's center stays inside it and floats, on a bench that
 
   var ladders: List<Vec2> = [ladder]
   for offsets in other_ladders { ladders.push(ladder + from_offsets(offsets)) }
-  var stage = drawn_bench(lines, ladders)
-  if stroke is some(drawn) { stage.rig.reflectors.push(drawn.plate(stage.ladders[0])) }
-  for (material, offsets) in strays { stage.pour(material, ladder + from_offsets(offsets)) }
-  stage.step()
-  expect_rings_to_hold(stage, kind)
+  var world = drawn_world(lines, ladders)
+  if stroke is some(drawn) { world.rig.reflectors.push(drawn.plate(world.ladders[0])) }
+  for (material, offsets) in strays { world.pour(material, ladder + from_offsets(offsets)) }
+  world.step()
+  expect_rings_to_hold(world, kind)
 }
 
 // Even from off center, this takes more than ten seconds to work a bead out.
@@ -270,8 +270,8 @@ test "a swirl that only just outruns the air's drag has no ring" {
     Flank { distance: 48, half_length: 14, bend: 2, is_aimed: true }.line(Vec2.zero(), 180),
     Flank { distance: 9, half_length: 19, bend: 0, is_aimed: false }.line(Vec2.zero(), 0),
   ]
-  var stage = drawn_bench(lines, [vec2(0, 0), vec2(-28, 0), vec2(0, 1), vec2(2, 2)])
-  stage.pour(:wood, Vec2.zero())
-  stage.step()
-  expect_rings_to_hold(stage, :foam)
+  var world = drawn_world(lines, [vec2(0, 0), vec2(-28, 0), vec2(0, 1), vec2(2, 2)])
+  world.pour(:wood, Vec2.zero())
+  world.step()
+  expect_rings_to_hold(world, :foam)
 }

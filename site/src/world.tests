@@ -20,82 +20,82 @@ fn World.has_ring_around(self, at: Vec2) -> Bool {
 
 // Two banks, five seconds after a reflector was stood through its middle ladder.
 fn divided_banks(lean: F32) -> World {
-  var stage = World.stocked(:banks)
-  stage.rig.reflectors.push(Reflector { from: vec2(-lean, -20), to: vec2(lean, 20) })
-  stage.run(5)
-  stage
+  var world = World.stocked(:banks)
+  world.rig.reflectors.push(Reflector { from: vec2(-lean, -20), to: vec2(lean, 20) })
+  world.run(5)
+  world
 }
 
 test "rows that hang beside an upright or a leaning reflector are all floating" {
-  var stage = divided_banks(each(0.0, 2.0))
-  stage.expect_steady(126, 0)
+  var world = divided_banks(each(0.0, 2.0))
+  world.expect_steady(126, 0)
 }
 
 test "an upright reflector takes the rings that would be inside it, and no others" {
-  stage = divided_banks(0)
-  rings = stage.safe_traps(:foam).map(trap => trap.at)
+  world = divided_banks(0)
+  rings = world.safe_traps(:foam).map(trap => trap.at)
   expect not rings.any(at => at.x.abs() <= 1.6 and at.y.abs() <= 20)
-  expect stage.has_ring_around(vec2(0, -25)) and stage.has_ring_around(vec2(0, 25))
+  expect world.has_ring_around(vec2(0, -25)) and world.has_ring_around(vec2(0, 25))
   expect (rings.count(at => at.x < -40), rings.count(at => at.x > 40)) == (9, 9)
 }
 
 test "a ladder that's carried up to the wall never has a ring where a bead wouldn't fit" {
-  var stage = Errand.wall.set_up()
-  expect stage.has_ring_around(vec2(-50, 14))
+  var world = Errand.wall.set_up()
+  expect world.has_ring_around(vec2(-50, 14))
   for frame in 1..=9 * steps_per_second {
     carried = min(F32(frame) * step_seconds / 4, 1)
-    stage.steer(0, vec2(-50, 14).mix(vec2(-1, 14), carried))
-    stage.step()
-    rings = stage.safe_traps(:foam).map(trap => trap.at)
+    world.steer(0, vec2(-50, 14).mix(vec2(-1, 14), carried))
+    world.step()
+    rings = world.safe_traps(:foam).map(trap => trap.at)
     expect rings.all(at => (at - vec2(0, at.y.clamp(2, 38))).length() > 1.6)
   }
 }
 
 test "the rows above the echo plate float, and the lowest have their rings" {
-  var stage = World.stocked(:echo)
-  stage.run(2)
-  stage.expect_steady(56, 0)
-  expect stage.has_ring_around(vec2(-24, 17)) and stage.has_ring_around(vec2(24, 17))
+  var world = World.stocked(:echo)
+  world.run(2)
+  world.expect_steady(56, 0)
+  expect world.has_ring_around(vec2(-24, 17)) and world.has_ring_around(vec2(24, 17))
 }
 
 test "a glass bead that comes to rest on a level reflector has fallen" {
-  var stage = World(:empty)
-  stage.rig.reflectors.push(Reflector { from: vec2(-20, 0), to: vec2(20, 0) })
-  stage.pour(:glass, vec2(0, -10))
-  stage.run(2)
-  stage.expect_steady(0, 1)
-  expect stage.beads.all[0].at.y.is_near(-1.6, 0.05)
+  var world = World(:empty)
+  world.rig.reflectors.push(Reflector { from: vec2(-20, 0), to: vec2(20, 0) })
+  world.pour(:glass, vec2(0, -10))
+  world.run(2)
+  world.expect_steady(0, 1)
+  expect world.beads.all[0].at.y.is_near(-1.6, 0.05)
 }
 
 test "beads that are wedged and piled in a narrow V have fallen" {
-  var stage = World(:empty)
+  var world = World(:empty)
   for top in [vec2(-4, -20), vec2(4, -20)] {
-    stage.rig.reflectors.push(Reflector { from: top, to: vec2(0, 20) })
+    world.rig.reflectors.push(Reflector { from: top, to: vec2(0, 20) })
   }
 
   for _ in 0..10 {
-    stage.pour(:foam, vec2(0, -10))
-    stage.run(1)
+    world.pour(:foam, vec2(0, -10))
+    world.run(1)
   }
 
-  stage.run(2)
-  stage.expect_steady(0, 10)
-  expect stage.beads.all.all(bead => bead.at.y < 20)
+  world.run(2)
+  world.expect_steady(0, 10)
+  expect world.beads.all.all(bead => bead.at.y < 20)
 }
 
 test "foam that's pinched in a narrow V under glass isn't pushed through a plate" {
-  var stage = World(:empty)
+  var world = World(:empty)
   for top in [vec2(-4, -40), vec2(4, -40)] {
-    stage.rig.reflectors.push(Reflector { from: top, to: vec2(0, 30) })
+    world.rig.reflectors.push(Reflector { from: top, to: vec2(0, 30) })
   }
 
   for k in 0..40 {
-    stage.pour(if k < 10 { :foam } else { :glass }, vec2(0, -35))
-    for _ in 0..3 { stage.step() }
+    world.pour(if k < 10 { :foam } else { :glass }, vec2(0, -35))
+    for _ in 0..3 { world.step() }
   }
 
-  stage.run(3)
-  expect stage.beads.all.count(bead => bead.at.y > 30) == 0
+  world.run(3)
+  expect world.beads.all.count(bead => bead.at.y > 30) == 0
 }
 
 // Generated numbers lean toward 0 and the ends of their range, where the exact cases are.
@@ -111,14 +111,14 @@ test "no bead is fallen above the tray if the only reflector is a steep one" (
   extra: Handful,
 ) {
   set_time_limit(4m)
-  var stage = World.of(Layout.banks.rig(), [Ladder { at: Vec2.zero() }])
-  stage.stock()
+  var world = World.of(Layout.banks.rig(), [Ladder { at: Vec2.zero() }])
+  world.stock()
   (center, half) = (vec2(scaled(shift, 5), 0), vec2(scaled(lean, 20), 48))
-  stage.rig.reflectors.push(Reflector { from: center - half, to: center + half })
+  world.rig.reflectors.push(Reflector { from: center - half, to: center + half })
   for frame in 0..2 * steps_per_second {
-    if frame % 4 == 0 and extra.get(frame / 4) is some(kind) { stage.pour(kind, vec2(3, -1)) }
-    stage.step()
-    expect stage.beads.all.all(bead => bead.is_fallen == (bead.at.y > chamber.tray_top))
+    if frame % 4 == 0 and extra.get(frame / 4) is some(kind) { world.pour(kind, vec2(3, -1)) }
+    world.step()
+    expect world.beads.all.all(bead => bead.is_fallen == (bead.at.y > chamber.tray_top))
   }
 }
 
@@ -128,29 +128,29 @@ test "in silence, beads that are at rest have fallen, and those in free fall hav
   right: (Hundredths, Hundredths),
   handful: Handful,
 ) {
-  var stage = World(:empty)
+  var world = World(:empty)
   for (x, y) in [left, right] {
     end = vec2(scaled(x, 30), scaled(y, 30) - 15)
     if end.length() >= 10 {
-      stage.rig.reflectors.push(Reflector { from: Vec2.zero(), to: end })
+      world.rig.reflectors.push(Reflector { from: Vec2.zero(), to: end })
     }
   }
 
   for kind in handful {
-    stage.pour(kind, vec2(0, -12))
-    for _ in 0..6 { stage.step() }
+    world.pour(kind, vec2(0, -12))
+    for _ in 0..6 { world.step() }
   }
 
-  stage.run(4)
-  before = stage.beads.all.map(bead => bead.at)
-  stage.run(1)
-  for index, bead in stage.beads.all {
+  world.run(4)
+  before = world.beads.all.map(bead => bead.at)
+  world.run(1)
+  for index, bead in world.beads.all {
     if (bead.at - before[index]).length() < 0.01 { expect bead.is_fallen }
   }
 
-  stage.rig.reflectors.clear()
-  stage.step()
-  expect stage.beads.all.all(bead => not bead.is_fallen or bead.at.y > chamber.tray_top)
+  world.rig.reflectors.clear()
+  world.step()
+  expect world.beads.all.all(bead => not bead.is_fallen or bead.at.y > chamber.tray_top)
 }
 
 // Draws plates in one of the six orders that three have.
@@ -162,21 +162,21 @@ fn World.draw_in_order(edit self, take plates: List<Reflector>, order: Int) {
 
 test "in silence, beads that are jammed between two close plates above a third have fallen" {
   set_time_limit(2m)
-  var stage = World(:empty)
+  var world = World(:empty)
   plates: List<Reflector> = [
     Reflector { from: vec2(4, 18), to: vec2(2, -20) },
     Reflector { from: vec2(0, -24), to: vec2(0, 20) },
     Reflector { from: vec2(20, 16), to: vec2(-8, -18) },
   ]
-  stage.draw_in_order(plates, each(0..6))
+  world.draw_in_order(plates, each(0..6))
   (kind, count) = (each(Material.foam, :glass), each(1, 31))
   for _ in 0..count {
-    stage.pour(kind, vec2(1, -12))
-    for _ in 0..3 { stage.step() }
+    world.pour(kind, vec2(1, -12))
+    for _ in 0..3 { world.step() }
   }
 
-  stage.run(10)
-  stage.expect_steady(0, count)
+  world.run(10)
+  world.expect_steady(0, count)
 }
 
 type Order = Int where 0 <= it < 6
@@ -192,27 +192,27 @@ test "in silence, a bead that stays put among three crossed plates has fallen on
   handful: Handful,
 ) {
   set_time_limit(4m)
-  var stage = World(:empty)
+  var world = World(:empty)
   side = vec2(1.3 + scaled(width, 1), 0)
   plates: List<Reflector> = [
     (-side, vec2(scaled(leans.0, 4), 20)),
     (side, vec2(scaled(leans.0, 4) + scaled(leans.1, 3), 20)),
     (vec2(0, 3), vec2(10, scaled(slope, 30))),
   ].map(((center, half)) => Reflector { from: center - half, to: center + half })
-  stage.draw_in_order(plates, order)
+  world.draw_in_order(plates, order)
   for kind in [first] + handful {
-    stage.pour(kind, vec2(0, -2))
-    for _ in 0..3 { stage.step() }
+    world.pour(kind, vec2(0, -2))
+    for _ in 0..3 { world.step() }
   }
 
-  stage.run(4)
+  world.run(4)
   var seen = List<List<Bead>>()
   for _ in 0..steps_per_second {
-    stage.step()
-    seen.push(stage.beads.all)
+    world.step()
+    seen.push(world.beads.all)
   }
 
-  for index, bead in stage.beads.all {
+  for index, bead in world.beads.all {
     if seen.all(beads => (beads[index].at - bead.at).length() < 0.3) {
       expect seen.all(beads => beads[index].is_fallen)
     }
@@ -234,53 +234,53 @@ fn World.expect_resting_beads_fallen(edit self, seconds: Int) {
 // The gap between this plate and the wall lets one bead through at a time.
 test "in silence, a heap that stalls as it drains down a steep plate has fallen" {
   set_time_limit(2m)
-  var stage = World(:empty)
-  stage.rig.reflectors.push(Reflector { from: vec2(87, 0), to: vec2(54, -35) })
+  var world = World(:empty)
+  world.rig.reflectors.push(Reflector { from: vec2(87, 0), to: vec2(54, -35) })
 
   // A speaker that faces away leaves the heap in silence too.
   if each(false, true) {
-    stage.rig.speakers.push(Speaker { at: Vec2.zero(), facing: vec2(-1, 0) })
+    world.rig.speakers.push(Speaker { at: Vec2.zero(), facing: vec2(-1, 0) })
   }
 
   for _ in 0..194 {
-    stage.pour(:foam, vec2(85, -30))
-    for _ in 0..3 { stage.step() }
+    world.pour(:foam, vec2(85, -30))
+    for _ in 0..3 { world.step() }
   }
 
-  stage.expect_resting_beads_fallen(4)
+  world.expect_resting_beads_fallen(4)
 }
 
 // Only the fringe of the banks' sound reaches this corner.
 test "a heap that stalls in sound too faint to hold it has fallen" {
   set_time_limit(2m)
-  var stage = World(:banks)
-  stage.rig.reflectors.push(Reflector { from: vec2(87, 0), to: vec2(54, -35) })
+  var world = World(:banks)
+  world.rig.reflectors.push(Reflector { from: vec2(87, 0), to: vec2(54, -35) })
   for _ in 0..194 {
-    stage.pour(:glass, vec2(85, -30))
-    for _ in 0..3 { stage.step() }
+    world.pour(:glass, vec2(85, -30))
+    for _ in 0..3 { world.step() }
   }
 
-  stage.expect_resting_beads_fallen(4)
+  world.expect_resting_beads_fallen(4)
 }
 
 // A heap is squeezed, so it springs apart, and that leaves some of its beads still for a moment.
 test "a heap is on its way down as soon as its cup is taken away" {
-  var stage = World(:empty)
+  var world = World(:empty)
   for top in [vec2(-15, -40), vec2(15, -40)] {
-    stage.rig.reflectors.push(Reflector { from: top, to: Vec2.zero() })
+    world.rig.reflectors.push(Reflector { from: top, to: Vec2.zero() })
   }
 
   for _ in 0..100 {
-    stage.pour(:glass, vec2(0, -25))
-    for _ in 0..3 { stage.step() }
+    world.pour(:glass, vec2(0, -25))
+    for _ in 0..3 { world.step() }
   }
 
-  stage.run(1)
-  stage.expect_steady(0, 100)
-  stage.rig.reflectors.clear()
+  world.run(1)
+  world.expect_steady(0, 100)
+  world.rig.reflectors.clear()
   for _ in 0..10 {
-    stage.step()
-    expect stage.beads.floating == 100
+    world.step()
+    expect world.beads.floating == 100
   }
 }
 
@@ -292,30 +292,30 @@ data Hopper { mouth: (Hundredths, Hundredths), gap: Hundredths, spreads: (Hundre
 fn Hopper.bottom(self) -> Vec2 { vec2(scaled(@mouth.0, 87), 20 + scaled(@mouth.1, 28)) }
 
 fn Hopper.set_up(self) -> World {
-  var stage = World(:empty)
+  var world = World(:empty)
   for (side, spread) in [(F32(-1), @spreads.0), (F32(1), @spreads.1)] {
     from = @bottom() + vec2(side * (1.8 + scaled(@gap, 1.8)), 0)
     to = from + vec2(side * (25 + scaled(spread, 25)), -35)
-    stage.rig.reflectors.push(Reflector {
+    world.rig.reflectors.push(Reflector {
       from: chamber.nearest_in_air(from),
       to: chamber.nearest_in_air(to),
     })
   }
 
-  stage
+  world
 }
 
 // Ten spouts fill it far sooner than one would.
-fn Hopper.fill(self, edit stage: World, count: Int, kinds: (Material, Material)) {
+fn Hopper.fill(self, edit world: World, count: Int, kinds: (Material, Material)) {
   for k in 0..count {
-    stage.pour(
+    world.pour(
       if k % 3 == 0 { kinds.0 } else { kinds.1 },
       @bottom() + vec2(F32(k % 10) * 3 - 13.5, -35),
     )
-    if k % 3 == 0 { stage.step() }
+    if k % 3 == 0 { world.step() }
   }
 
-  stage.run(1)
+  world.run(1)
 }
 
 test "in silence, no bead at rest is floating in a heap of any size, even as it drains" (
@@ -324,18 +324,18 @@ test "in silence, no bead at rest is floating in a heap of any size, even as it 
   kinds: (Material, Material),
 ) {
   set_time_limit(4m)
-  var stage = hopper.set_up()
-  hopper.fill(edit stage, capacity - left_out, kinds)
-  stage.expect_resting_beads_fallen(3)
+  var world = hopper.set_up()
+  hopper.fill(edit world, capacity - left_out, kinds)
+  world.expect_resting_beads_fallen(3)
 }
 
 // The chain's only fallen neighbor is a little above it, and so doesn't lift it.
 test "a bead that stalls in a chain at the side of a heap has fallen" {
   set_time_limit(2m)
   hopper = Hopper { mouth: (-98, 12), gap: -98, spreads: (0, 7) }
-  var stage = hopper.set_up()
-  hopper.fill(edit stage, 388, (:foam, :glass))
-  stage.expect_resting_beads_fallen(3)
+  var world = hopper.set_up()
+  hopper.fill(edit world, 388, (:foam, :glass))
+  world.expect_resting_beads_fallen(3)
 }
 
 // The strongest force anywhere in the chamber, looking at every half a millimeter.
@@ -357,16 +357,16 @@ test "nor is one floating in sound that can nowhere bear half of a bead" (
   place: (Hundredths, Hundredths),
 ) {
   set_time_limit(4m)
-  var stage = hopper.set_up()
+  var world = hopper.set_up()
   at = chamber.nearest_in_air(vec2(scaled(place.0, 87), scaled(place.1, 40) - 48))
-  stage.rig.speakers.push(Speaker {
+  world.rig.speakers.push(Speaker {
     at,
     facing: (hopper.bottom() - at).normalize() else vec2(0, 1),
   })
 
-  if stage.strongest_force() > F32(kind.mass) * 0.45 { return }
-  hopper.fill(edit stage, capacity - left_out, (kind, kind))
-  stage.expect_resting_beads_fallen(3)
+  if world.strongest_force() > F32(kind.mass) * 0.45 { return }
+  hopper.fill(edit world, capacity - left_out, (kind, kind))
+  world.expect_resting_beads_fallen(3)
 }
 
 fn passes_through(plate: Reflector, from: Vec2, to: Vec2) -> Bool {
@@ -384,23 +384,23 @@ test "no bead passes through a plate that's standing still, whatever lies on it"
   kinds: (Material, Material),
 ) {
   set_time_limit(4m)
-  var stage = World(:empty)
+  var world = World(:empty)
   (mouth, half) = (vec2(scaled(lean, 20), -40), 4 + scaled(width, 20).abs())
   var tops: List<F32> = [-half, half]
   if divider is some(share) { tops.push(scaled(share, half)) }
   for top in tops {
-    stage.rig.reflectors.push(Reflector { from: mouth + vec2(top, 0), to: vec2(0, 30) })
+    world.rig.reflectors.push(Reflector { from: mouth + vec2(top, 0), to: vec2(0, 30) })
   }
 
   for frame in 0..6 * steps_per_second {
     if frame % 3 == 0 and frame / 3 < 100 - left_out.abs() {
-      stage.pour(if frame < 30 { kinds.0 } else { kinds.1 }, mouth - vec2(0, 4))
+      world.pour(if frame < 30 { kinds.0 } else { kinds.1 }, mouth - vec2(0, 4))
     }
 
-    before = stage.beads.all.map(bead => bead.at)
-    stage.step()
-    for index, bead in stage.beads.all {
-      expect not stage.rig.reflectors.any(plate => passes_through(plate, before[index], bead.at))
+    before = world.beads.all.map(bead => bead.at)
+    world.step()
+    for index, bead in world.beads.all {
+      expect not world.rig.reflectors.any(plate => passes_through(plate, before[index], bead.at))
     }
   }
 }
