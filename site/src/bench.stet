@@ -9,8 +9,8 @@ import ./chamber { is_in_air }
 import ./errands { Attempt }
 import ./layouts { Layout }
 import ./rig { Reflector, Rig }
-import ./steering { Ladder }
-import ./world { World, most_ladders }
+import ./ladders { Ladder, most_ladders }
+import ./world { World }
 
 // In millimeters a second. Nothing makes a bead this fast, and a faster one could jump a wall.
 const impossible_speed: F32 = 10_000

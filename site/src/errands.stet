@@ -4,7 +4,7 @@ import shading { Vec2, vec2 }
 import ./layouts { Layout }
 import ./material { Material }
 import ./rig { Reflector }
-import ./steering { Ladder }
+import ./ladders { Ladder }
 import ./world { World, steps_per_second }
 
 pub const hoop_radius: F32 = 8

@@ -3,7 +3,7 @@ import shading { Vec2, vec2 }
 import ./chamber
 import ./rig { Rig }
 import ./sound { Sound }
-import ./steering { Ladder }
+import ./ladders { Ladder }
 
 pub fn fit(edit ladder: Ladder, rig: Rig) {
   voices = rig.speakers.map(speaker => sound.listen([speaker], rig.reflectors, ladder.at))

@@ -2,6 +2,7 @@
 import shading { Vec2 }
 import ./arranging
 import ./chamber { nearest_in_air }
+import ./ladders
 import ./material { Material }
 import ./targets { Target }
 import ./world { World }
@@ -59,10 +60,10 @@ pub fn Hand.press(edit self, edit world: World, at: Vec2) {
   claim @tool == :remove
     or identical(world.ladders, old world.ladders)
     or (@grip is :holding(:row(held, _), _)
-      and world.keeps_ladders_clear_of(world.ladders[held].at, old world.ladders))
+      and ladders.keeps_those_clear_of(world.ladders[held].at, old world.ladders, world.ladders))
 
   spec asked = place_asked_for(old world, old @tool, at)
-  claim @is_refused() == (asked is some(place) and (old world).has_no_room_at(place))
+  claim @is_refused() == (asked is some(place) and ladders.has_no_room_at(old world.ladders, place))
   claim if @is_refused() { identical(world, old world) }
   claim @has_acted or world.looks_same_as(old world)
 
@@ -169,14 +170,14 @@ pub fn Hand.move(edit self, edit world: World, at: Vec2) {
 pub fn Hand.release(edit self, edit world: World) {
   claim world.beads.are_same_as(old world.beads)
   claim if old @grip is :holding(:row(held, _), _) {
-    world.has_only_joined(held, old world.ladders)
+    ladders.has_only_joined(held, old world.ladders, world.ladders)
   } else {
     identical(world, old world)
   }
 
   claim @has_acted or identical(world, old world)
 
-  if @grip is :holding(:row(ladder, _), _) { world.merge_into(ladder) }
+  if @grip is :holding(:row(ladder, _), _) { world.set_down_ladder(ladder) }
   if not @is_refused() { @grip = :open }
 }
 

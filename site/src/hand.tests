@@ -1,5 +1,5 @@
 import shading { vec2 }
-import ./steering { Ladder }
+import ./ladders { Ladder }
 
 type Bench { world: World, hand: Hand = Hand() }
 
@@ -322,6 +322,16 @@ test "asking for a sixth ladder where one already stands costs no other" {
   var bench = five_ladders()
   bench.tap(:trap, vec2(2, 0))
   expect bench.world.ladders.map(ladder => ladder.at.x).sorted() == [-70, -46, 2, 46, 70]
+}
+
+test "a sixth ladder replaces the emptier of two, and leaves the rest in order of their loads" {
+  var bench = Bench { world: World(:banks) }
+  for x in [F32(-70), 20] { bench.tap(:trap, vec2(x, 0)) }
+  fuller: F32 = each(0.0, 20.0)
+  for x in [F32(-70), 46, 46, fuller] { bench.world.pour(:foam, vec2(x, 15)) }
+  bench.hand.choose(:trap)
+  bench.hand.press(edit bench.world, vec2(10, 0))
+  expect bench.world.ladders.map(ladder => ladder.at.x) == [46, -70, -46, fuller, 10]
 }
 
 test "wherever a sixth ladder is asked for, every ladder more than 12 mm from it stays" (

@@ -2,7 +2,7 @@
 import math { tau }
 import shading { Vec2, direction, vec2 }
 import ./rig { Reflector, Rig, Speaker, speaker_spacing }
-import ./steering { Ladder }
+import ./ladders { Ladder }
 
 pub table Layout | label: Str {
   banks          | "Two banks"

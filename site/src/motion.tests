@@ -1,6 +1,7 @@
+import ./steering
 import ./layouts { Layout }
 import ./material { Material }
-import ./steering { Ladder }
+import ./ladders { Ladder }
 
 fn run(edit beads: Beads, rig: Rig, seconds: Int) {
   for _ in 0..seconds * 60 { step(edit beads, rig, 1.0 / 60.0) }

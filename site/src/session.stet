@@ -181,22 +181,21 @@ pub fn choose_jar(kind: Material) {
   @hand.choose_jar(kind)
 }
 
-// The arrow keys move the last ladder, which is the one that was set down most recently.
 pub fn nudge_ladder(by: Vec2) {
   is_in_run = @gesture is some(:arrow_keys)
   choose_tool(:carry)
   @is_keyed = true
-  ladder = @world.ladders.last() else return
+  if @world.ladders.is_empty() { return }
   if not is_in_run { begin_change() }
   @gesture = :arrow_keys
-  @world.steer(@world.ladders.size - 1, (ladder.goal else ladder.at) + by)
+  @world.nudge_keyed_ladder(by)
   keep()
 }
 
 pub fn choose_next_ladder() {
   choose_tool(:carry)
   @is_keyed = true
-  @world.rotate_ladders()
+  @world.key_next_ladder()
 }
 
 pub fn press(event: PointerEvent) {

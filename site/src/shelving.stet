@@ -7,7 +7,7 @@ import ./bench { Bench }
 import ./keeping
 import ./session
 import ./shelf { Entry, longest_name, most_benches }
-import ./steering { rungs_each_way }
+import ./ladders { rungs_each_way }
 
 const lost_for_good = "Undo won't put the saved bench back on the shelf."
 const bad_name_words = "A name needs 1 to {longest_name} characters."

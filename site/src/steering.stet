@@ -1,28 +1,11 @@
 // Works out the timings that put quiet spots where they're wanted.
-import shading { Vec2, direction, ln, vec2 }
+import shading { Vec2, direction, ln }
+import ./ladders { Ladder }
 import ./rig { Reflector, Rig, Speaker }
 import ./sound
 import ./timing { Step }
 
 const most_rounds = 8
-
-// Past this many rungs from its middle, a ladder is too faint to count on.
-pub const rungs_each_way = 4
-
-// The speakers are asked for a trap `at` a ladder's middle. Their waves should cancel there while
-// the air sways as hard as it can along `axis`. More quiet spots then line up along that axis,
-// every half wavelength, and those are its rungs. `goal` is where it's been sent.
-pub data Ladder { at: Vec2, axis: Vec2 = vec2(0, 1), goal: Vec2? = none }
-
-// Where a rung should be, counting from the middle. Waves stretch a little as they pass through
-// one.
-pub fn Ladder.rung(self, number: Int) -> Vec2 {
-  @at + @axis * (F32(number) * sound.wavelength * 0.53)
-}
-
-pub fn Ladder.rungs(self) -> List<Vec2> {
-  List.filled_by(2 * rungs_each_way + 1, k => @rung(k - rungs_each_way))
-}
 
 // What reaches one ladder, from one speaker or from all of them.
 data Arrival { pressure: Vec2 = Vec2.zero(), sway: Vec2 = Vec2.zero() }

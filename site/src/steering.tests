@@ -1,3 +1,4 @@
+import shading { vec2 }
 import ./layouts { Layout }
 import ./motion { bead_radius }
 import ./traps

@@ -5,7 +5,7 @@ import ./errands { Attempt }
 import ./hand { Tool }
 import ./material { Material }
 import ./session
-import ./world { most_ladders }
+import ./ladders { most_ladders }
 
 table hint(tool: Tool) -> Text {
   :carry     => "Drag a row to carry it. Heavy beads fall out if you hurry."

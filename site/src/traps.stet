@@ -8,7 +8,7 @@ import ./motion { bead_radius, limited }
 import ./rig { Rig, plate_radius }
 import ./safety { Reading, SafeTrap }
 import ./sound { force_at }
-import ./steering { Ladder }
+import ./ladders { Ladder }
 import ./world { step_seconds, steps_per_second }
 
 // This bounds the work when beads are strewn all over the chamber.

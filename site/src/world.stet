@@ -7,26 +7,18 @@ import ./arranging
 import ./beads { Beads, capacity }
 import ./chamber
 import ./fitting
+import ./ladders { Ladder, most_ladders, rungs_each_way }
 import ./layouts { Layout }
 import ./material { Material }
 import ./motion
 import ./rig { Rig }
 import ./safety { SafeTrap }
 import ./sound
-import ./steering { Ladder, rungs_each_way }
+import ./steering
 import ./traps
 
 pub const steps_per_second = 60
 pub const step_seconds: F32 = 1.0 / 60.0
-
-// More ladders than this would each be too weak to use.
-pub const most_ladders = 5
-
-// A ladder closes this share of the way to its goal at each step, which smooths a pointer's jerks.
-const glide: F32 = 0.11
-
-// In steps. That's enough to cross the chamber, so a ladder that's still short is being held back.
-const longest_glide = 120
 
 // A generator is kept as its numbers, since those can be proved to read back as they were written.
 type RngState = (u64, u64, u64, u64) where it != (0, 0, 0, 0)
@@ -45,7 +37,7 @@ pub type World {
   claim every method except [pour, stock, stock_ladder] { @beads.are_same_as(old @beads) }
   // There are never more than five ladders, and only these three methods can cost one.
   claim @ladders.size <= 5
-  claim every method except [add_ladder, merge_into, remove_ladder] {
+  claim every method except [add_ladder, set_down_ladder, remove_ladder] {
     @ladders.size == old @ladders.size
   }
 
@@ -106,101 +98,16 @@ pub fn World.pour(edit self, material: Material, at: Vec2) {
   @beads.pour(material, chamber.nearest_in_air(at) + vec2(x, y) * 0.2, vec2(x, y) * 5)
 }
 
-pub fn World.steer(edit self, ladder: Int, goal: Vec2) {
-  @ladders[ladder].goal = chamber.nearest_in_air(goal)
-}
+// ladders.stet has the rules behind these.
+pub fn World.steer(edit self, index: Int, goal: Vec2) { @ladders[index].send(goal) }
+pub fn World.nudge_keyed_ladder(edit self, by: Vec2) { ladders.nudge_keyed(edit @ladders, by) }
+pub fn World.key_next_ladder(edit self) { ladders.key_next(edit @ladders) }
+pub fn World.set_down_ladder(edit self, index: Int) { ladders.set_down(edit @ladders, index, @rig) }
 
-// Returns the new ladder's index. If there's no room for it, it replaces the emptiest of those that
-// it would join anyway, and if there are none, it's refused.
 pub fn World.add_ladder(edit self, place: Vec2) -> Int? {
-  spec wanted = chamber.nearest_in_air(place)
-  claim (result is none) == (old self).has_no_room_at(place)
-  claim if result is some(index) {
-    identical(@ladders[index].at, wanted) and @ladders.size == min(old @ladders.size + 1, 5)
-  } else {
-    identical(self, old self)
-  }
+  claim if result is none { identical(self, old self) }
 
-  claim @keeps_ladders_clear_of(wanted, old @ladders)
-
-  at = chamber.nearest_in_air(place)
-  if @ladders.size >= most_ladders {
-    if not @ladders.any(ladder => would_fight(ladder.at, at)) { return none }
-    floating = @beads.all.filter(bead => not bead.is_fallen)
-    @ladders.sort_by(ladder => {
-      (would_fight(ladder.at, at), -floating.count(bead => (bead.at - ladder.at).length() < 20))
-    })
-
-    @ladders.truncate(most_ladders - 1)
-  }
-
-  @ladders.push(Ladder { at })
-  @ladders.size - 1
-}
-
-// Whether there are five ladders, and one that's asked for here would be on none of them.
-pub spec fn World.has_no_room_at(self, place: Vec2) -> Bool {
-  wanted = chamber.nearest_in_air(place)
-  @ladders.size == 5 and not (any other in @ladders { (other.at - wanted).length() <= 12 })
-}
-
-// Whether each of the ladders from `before` is still here, unless it was within 12 mm of a place.
-pub spec fn World.keeps_ladders_clear_of(self, place: Vec2, before: [Ladder]) -> Bool {
-  every ladder in before {
-    (ladder.at - place).length() <= 12 or any kept in @ladders { identical(kept, ladder) }
-  }
-}
-
-// Whether each ladder but the one that was `set_down`, which is now the last, is still here, unless
-// that one is really within 12 mm of it.
-pub spec fn World.has_only_joined(self, set_down: Int, before: [Ladder]) -> Bool {
-  @ladders.last() is some(joiner) and every k, ladder in before {
-    k == set_down
-      or (ladder.at - joiner.at).length() <= 12
-      or any kept in @ladders { identical(kept, ladder) }
-  }
-}
-
-// Whether the parts, the timings, the ladders and the beads are all just as they are in another.
-pub spec fn World.looks_same_as(self, other: World) -> Bool {
-  identical(@rig, other.rig)
-    and identical(@ladders, other.ladders)
-    and identical(@beads, other.beads)
-}
-
-fn would_fight(one: Vec2, other: Vec2) -> Bool { (one - other).length() <= sound.wavelength }
-
-// The ladder that was set down takes the place of any that it would only fight where it ends up. If
-// it's not yet near them it skips ahead until it is, as anything might stop it on the way.
-pub fn World.merge_into(edit self, index: Int) {
-  spec set_down = (old @ladders)[index]
-  claim @has_only_joined(index, old @ladders)
-  claim if @ladders.size == old @ladders.size { identical(@ladders.last(), some(set_down)) }
-
-  way = course(@ladders.remove(index), @rig)
-  end = way[way.size - 1]
-  rivals = @ladders.filter(other => would_fight(other.at, end.at))
-  kept = way.first_where(stage => rivals.all(other => would_fight(other.at, stage.at))) else end
-  @ladders.retain(other => not (would_fight(other.at, end.at) and would_fight(other.at, kept.at)))
-  @ladders.push(kept)
-}
-
-// A ladder as it is now, and after each step until it has gone as far as it can.
-fn course(ladder: Ladder, rig: Rig) -> List<Ladder> {
-  var way: List<Ladder> = [ladder], ahead = copy ladder
-  while ahead.goal is not none and way.size <= longest_glide {
-    glide_on(edit ahead)
-    fitting.fit(edit ahead, rig)
-    way.push(ahead)
-  }
-
-  way
-}
-
-fn glide_on(edit ladder: Ladder) {
-  goal = ladder.goal else return
-  ladder.at = ladder.at.mix(goal, glide)
-  if (goal - ladder.at).length() < 0.02 { ladder.goal = none }
+  ladders.add(edit @ladders, place, @beads.all)
 }
 
 pub fn World.remove_ladder(edit self, index: Int) {
@@ -209,9 +116,11 @@ pub fn World.remove_ladder(edit self, index: Int) {
   _ = @ladders.remove(index)
 }
 
-// The last ladder becomes the first.
-pub fn World.rotate_ladders(edit self) {
-  if @ladders.pop() is some(ladder) { @ladders.insert(0, ladder) }
+// Whether the parts, the timings, the ladders and the beads are all just as they are in another.
+pub spec fn World.looks_same_as(self, other: World) -> Bool {
+  identical(@rig, other.rig)
+    and identical(@ladders, other.ladders)
+    and identical(@beads, other.beads)
 }
 
 // `steps_left` counts this step and the others that come before the pointer can move again.
@@ -224,7 +133,7 @@ pub fn World.step(edit self, steps_left: Int = 1) {
   is_rearranged = @timed.0.arrived() != @rig.arrived()
   for edit ladder in @ladders {
     if is_rearranged { ladder.goal = none }
-    glide_on(edit ladder)
+    ladder.approach_goal()
   }
 
   if @timed.0 != @rig or @timed.1 != @ladders { @retime() }

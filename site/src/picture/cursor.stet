@@ -3,7 +3,7 @@ import shading { Rgba, Vec2, rgb, vec2 }
 import ../chamber
 import ../hand { Hand }
 import ../material { Material }
-import ../steering { rungs_each_way }
+import ../ladders { rungs_each_way }
 import ../targets { Target, half_row }
 import ../world { World }
 import ./beadwork
@@ -21,7 +21,7 @@ pub fn outlines(world: World, hand: Hand) -> List<Outline> {
 
 // Shows which ladder the arrow keys move.
 pub fn keyed_ladder(world: World) -> List<Outline> {
-  ladder = world.ladders.last() else return []
+  ladder = ladders.keyed(world.ladders) else return []
   (from, to) = (ladder.rung(-rungs_each_way), ladder.rung(rungs_each_way))
   [Outline { from, to, radius: half_row + 3, color: chalk.with_alpha(0.45) }]
 }
