@@ -5,11 +5,11 @@ import ./rig { Rig }
 import ./sound { Sound }
 import ./ladders { Ladder }
 
-pub fn fit(edit ladder: Ladder, rig: Rig) {
+pub fn fitted(ladder: Ladder, rig: Rig) -> Ladder {
   voices = rig.speakers.map(speaker => sound.listen([speaker], rig.reflectors, ladder.at))
-  ladder.axis = best_axis(voices)
-  ladder.at =
-    chamber.nearest_in_air(ladder.at + ladder.axis * way_to_fixed_node(voices, ladder.axis))
+  axis = best_axis(voices)
+  at = chamber.nearest_in_air(ladder.at + axis * way_to_fixed_node(voices, axis))
+  Ladder { ..ladder, at, axis }
 }
 
 // The line along which most of the sound passes. Where there's little to choose, as inside a ring,

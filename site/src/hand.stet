@@ -171,6 +171,8 @@ pub fn Hand.release(edit self, edit world: World) {
   claim world.beads.are_same_as(old world.beads)
   claim if old @grip is :holding(:row(held, _), _) {
     ladders.has_only_joined(held, old world.ladders, world.ladders)
+      and world.ladders.last() is some(joiner)
+      and ladders.is_on_course(joiner, (old world.ladders)[held], old world.rig)
   } else {
     identical(world, old world)
   }

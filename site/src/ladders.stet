@@ -102,6 +102,7 @@ pub fn set_down(edit ladders: List<Ladder>, index: Int, rig: Rig) {
   spec held = (old ladders)[index]
   claim has_only_joined(index, old ladders, ladders)
   claim if ladders.size == old ladders.size { identical(ladders.last(), some(held)) }
+  claim ladders.last() is some(joiner) and is_on_course(joiner, held, rig)
 
   way = course(ladders.remove(index), rig)
   end = way[way.size - 1]
@@ -112,10 +113,16 @@ pub fn set_down(edit ladders: List<Ladder>, index: Int, rig: Rig) {
 
 // A ladder as it is now, and after each step until it has gone as far as it can.
 fn course(ladder: Ladder, rig: Rig) -> List<Ladder> {
+  claim 1 <= result.size <= 121
+  claim every steps, ahead in result { identical(ahead, after_steps(ladder, steps, rig)) }
+
   var way: List<Ladder> = [ladder], ahead = copy ladder
   while ahead.goal is not none and way.size <= longest_course {
+    invariant 1 <= way.size <= 121 and identical(ahead, way[way.size - 1])
+    invariant every steps, passed in way { identical(passed, after_steps(ladder, steps, rig)) }
+
     ahead.approach_goal()
-    fitting.fit(edit ahead, rig)
+    ahead = fitting.fitted(ahead, rig)
     way.push(ahead)
   }
 
@@ -143,4 +150,19 @@ pub spec fn has_only_joined(held: Int, before: [Ladder], after: [Ladder]) -> Boo
       or (ladder.at - joiner.at).length() <= 12
       or any kept in after { identical(kept, ladder) }
   }
+}
+
+// Whether a ladder is the one that was `held`, or what up to two seconds' steps would make of that.
+pub spec fn is_on_course(ladder: Ladder, held: Ladder, rig: Rig) -> Bool {
+  any steps in 0..=120 { identical(ladder, after_steps(held, steps, rig)) }
+}
+
+// At each step a ladder that has a goal goes 11% of the way there, as far as the rig lets it.
+spec fn after_steps(ladder: Ladder, steps: Int, rig: Rig) -> Ladder {
+  if steps <= 0 { return ladder }
+  before = after_steps(ladder, steps - 1, rig)
+  goal = before.goal else return before
+  at = before.at.mix(goal, 0.11)
+  has_arrived = (goal - at).length() < 0.02
+  fitting.fitted(Ladder { ..before, at, goal: if has_arrived { none } else { goal } }, rig)
 }

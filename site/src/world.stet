@@ -147,7 +147,7 @@ pub fn World.safe_traps(self, jar: Material) -> List<SafeTrap> {
 }
 
 fn World.retime(edit self) {
-  for edit ladder in @ladders { fitting.fit(edit ladder, @rig) }
+  for edit ladder in @ladders { ladder = fitting.fitted(ladder, @rig) }
   steering.retime(edit @rig, @ladders)
   @timed = (@rig, @ladders)
 }
