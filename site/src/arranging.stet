@@ -1,6 +1,8 @@
-// Adds, moves and removes speakers and reflectors, and keeps them inside the chamber.
+// Adds and aims speakers, adds reflectors and says where a dragged one should go, all inside the
+// chamber. gliding.stet then takes it there.
 import shading { Vec2, vec2 }
 import ./chamber { nearest_in_air }
+import ./gliding
 import ./rig { Ends, Reflector, Rig, Speaker, speaker_spacing }
 
 // The work of a frame grows with the number of speakers, and faster still with that of reflectors.
@@ -8,18 +10,6 @@ pub const most_speakers = 72
 pub const most_reflectors = 3
 
 const shortest_reflector: F32 = 10
-
-// A plate glides after the pointer, since beads can't follow a jump. A stride is its move in one
-// step. The longest makes 40 mm a second, and a little faster would pass through a lying bead.
-const shortest_stride: F32 = 0.05
-const easy_stride: F32 = 1.0 / 3
-const longest_stride: F32 = 2.0 / 3
-
-// A hurried plate is towed, so that it's never farther behind than this.
-const tether: F32 = 6
-
-// A move of the pointer that's longer than this is no stutter, and takes the plate there at once.
-const flick: F32 = 9
 
 // The new speaker faces the middle. Returns false if there's no room for it.
 pub fn add_speaker(edit rig: Rig, place: Vec2) -> Bool {
@@ -59,54 +49,16 @@ pub fn add_reflector(edit rig: Rig, place: Vec2) -> Bool {
 }
 
 pub fn stretch(edit reflector: Reflector, place: Vec2) {
-  (pivot, to) = (reflector.arrived().from, nearest_in_air(place))
-  if (to - pivot).length() >= shortest_reflector { send(edit reflector, Ends { from: pivot, to }) }
+  (pivot, to) = (gliding.arrived(reflector).from, nearest_in_air(place))
+  if (to - pivot).length() >= shortest_reflector {
+    gliding.send(edit reflector, Ends { from: pivot, to })
+  }
 }
 
 // The reflector stops when either end meets a wall.
 pub fn slide(edit reflector: Reflector, center: Vec2) {
-  plate = reflector.arrived()
+  plate = gliding.arrived(reflector)
   var shift = center - plate.center()
   for end in [plate.from, plate.to] { shift = nearest_in_air(end + shift) - end }
-  send(edit reflector, Ends { from: plate.from + shift, to: plate.to + shift })
-}
-
-fn send(edit reflector: Reflector, goal: Ends) {
-  last_wanted = reflector.arrived()
-  reflector.goal = goal
-  is_flicked = distance(last_wanted, reflector.arrived()) > flick
-  close_in(edit reflector, if is_flicked { 0 } else { min(lag(reflector), tether) })
-}
-
-// Stops and starts would shake a row apart, so the way is shared among the steps that are left of
-// this frame, with a little kept over in case the next frame brings no move.
-pub fn glide(edit reflector: Reflector, steps_left: Int) {
-  share = lag(reflector) / (F32(steps_left) + 0.5)
-  close_in(edit reflector, lag(reflector) - share.clamp(shortest_stride, longest_stride))
-}
-
-// The steps that would take the plates to their goals with ease. One that's being towed has no
-// hope of that, and is left out.
-pub fn steps_to_arrive(rig: Rig) -> Int {
-  farthest = rig.reflectors.map(lag).filter(behind => behind < tether - 0.01).max() else 0
-  (farthest / easy_stride).ceil().to_int_clamped()
-}
-
-// Moves a plate toward its goal, until it's only `left` short of it.
-fn close_in(edit reflector: Reflector, left: F32) {
-  goal = reflector.arrived()
-  if left <= 0 {
-    reflector = goal
-  } else {
-    share = 1 - left / lag(reflector)
-    reflector.from = reflector.from.mix(goal.from, share)
-    reflector.to = reflector.to.mix(goal.to, share)
-  }
-}
-
-fn lag(reflector: Reflector) -> F32 { distance(reflector, reflector.arrived()) }
-
-// How far the end that has farther to go is from its place in the other plate.
-fn distance(one: Reflector, other: Reflector) -> F32 {
-  max((one.from - other.from).length(), (one.to - other.to).length())
+  gliding.send(edit reflector, Ends { from: plate.from + shift, to: plate.to + shift })
 }

@@ -7,6 +7,7 @@ import ./arranging { most_reflectors, most_speakers }
 import ./beads { Bead }
 import ./chamber { is_in_air }
 import ./errands { Attempt }
+import ./gliding
 import ./layouts { Layout }
 import ./rig { Reflector, Rig }
 import ./ladders { Ladder, most_ladders }
@@ -53,8 +54,9 @@ fn count_fields(text: Str) -> Int { text.bytes.count(byte => byte == ':') }
 
 // Whether play could have led to this, as far as the motion and the picture depend on it.
 fn Bench.is_possible(self) -> Bool {
+  (timed_rig, timed_ladders) = @world.timed
   are_possible_parts(@world.rig, @world.ladders)
-    and are_possible_parts(@world.timed.0, @world.timed.1)
+    and are_possible_parts(timed_rig, timed_ladders)
     and @world.beads.all.all(is_possible_bead)
     and @world.beads.poured < impossible_count
     and 0 <= @world.phase <= tau
@@ -67,11 +69,13 @@ fn are_possible_parts(rig: Rig, ladders: [Ladder]) -> Bool {
     and ladders.size <= most_ladders
     and ladders.all(is_possible_ladder)
     and rig.speakers.all(speaker => is_in_air(speaker.at) and is_direction(speaker.facing))
-    and rig.reflectors.all(plate => is_possible_plate(plate) and is_possible_plate(plate.arrived()))
+    and rig.reflectors.all(is_possible_plate)
 }
 
 fn is_possible_plate(plate: Reflector) -> Bool {
-  is_in_air(plate.from) and is_in_air(plate.to) and plate.length() > 1
+  [plate, gliding.arrived(plate)].all(
+    it => is_in_air(it.from) and is_in_air(it.to) and it.length() > 1
+  )
 }
 
 fn is_possible_ladder(ladder: Ladder) -> Bool {

@@ -2,6 +2,7 @@
 import shading { Vec2 }
 import ./arranging
 import ./chamber { nearest_in_air }
+import ./gliding
 import ./ladders
 import ./material { Material }
 import ./targets { Target }
@@ -100,11 +101,11 @@ fn take_hold(edit world: World, at: Vec2) -> Grip {
     :stray(place) => hold_new_ladder(edit world, place, place - at)
     :dial(index) => :holding(target, world.rig.speakers[index].at - at)
     :horn(_) => :holding(target, Vec2.zero())
-    :plate(index) => :holding(target, world.rig.reflectors[index].arrived().center() - at)
+    :plate(index) => :holding(target, gliding.arrived(world.rig.reflectors[index]).center() - at)
     :plate_end(index) => {
       edit reflector = world.rig.reflectors[index]
       reflector = reflector.ending_near(at)
-      :holding(target, reflector.arrived().to - at)
+      :holding(target, gliding.arrived(reflector).to - at)
     }
   }
 }

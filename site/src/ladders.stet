@@ -46,10 +46,19 @@ fn Ladder.load(self, beads: [Bead]) -> Int {
 
 pub fn Ladder.send(edit self, goal: Vec2) { @goal = chamber.nearest_in_air(goal) }
 
-pub fn Ladder.approach_goal(edit self) {
+fn Ladder.approach_goal(edit self) {
   goal = @goal else return
   @at = @at.mix(goal, closing_share)
   if (goal - @at).length() < 0.02 { @goal = none }
+}
+
+// An echo can hold a ladder short of its goal for good. The goal goes when the parts are moved, or
+// it would pull the ladder off its row.
+pub fn step(edit ladders: [Ladder], is_rearranged: Bool) {
+  for edit ladder in ladders {
+    if is_rearranged { ladder.goal = none }
+    ladder.approach_goal()
+  }
 }
 
 // The ladder that the arrow keys move is the last in the list. So a ladder becomes that one when

@@ -9,7 +9,9 @@ import ./world { World }
 type Stage { world: World, hand: Hand = Hand(), pace: Pace = Pace() }
 
 fn Stage.frame(edit self, seconds: F64) {
-  for left in reverse 1..=@pace.steps_after(seconds, @world.rig) { @world.step(steps_left: left) }
+  for steps_left in reverse 1..=@pace.steps_after(seconds, @world.rig) {
+    @world.step(gliding.StepInFrame { steps_left, is_hand_holding: @hand.is_holding() })
+  }
 }
 
 fn Stage.rest(edit self, seconds: Int) {

@@ -13,7 +13,7 @@ pub const plate_radius: F32 = 0.7
 pub data Speaker { at: Vec2, facing: Vec2, step: Step = 0 }
 
 // A flat plate, which echoes from both faces. Its ends are never at the same place. `goal` is
-// where they're gliding to.
+// where they're gliding to, which gliding.stet looks after.
 pub data Reflector { from: Vec2, to: Vec2, goal: Ends? = none }
 pub data Ends { from: Vec2, to: Vec2 }
 
@@ -27,15 +27,6 @@ pub fn Reflector.along(self) -> Vec2 { (@to - @from) / @length() }
 
 pub fn Reflector.nearest_point(self, at: Vec2) -> Vec2 {
   @from + @along() * clamp((at - @from).dot(@along()), 0, @length())
-}
-
-// The same plate, once it has got to its goal.
-pub fn Reflector.arrived(self) -> Reflector {
-  if @goal is some(ends) { Reflector { from: ends.from, to: ends.to } } else { self }
-}
-
-pub fn Rig.arrived(self) -> Rig {
-  Rig { ..self, reflectors: @reflectors.map(plate => plate.arrived()) }
 }
 
 // The same plate, with `to` as the end that's nearer to a place.

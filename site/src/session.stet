@@ -4,6 +4,7 @@ import storage
 import ./bench { Bench }
 import ./chamber
 import ./errands { Attempt, Errand }
+import ./gliding { StepInFrame }
 import ./hand { Hand, Tool }
 import ./history { History }
 import ./keeping
@@ -112,9 +113,7 @@ pub fn step(steps_left: Int) {
   @wave_share = shading.saturate(@wave_share + (if @shows_waves { 0.06 } else { -0.06 }))
   @hand.step(edit @world)
   if edit @show is some(running) { running.step(edit @world) }
-
-  // A bench that's left alone has to go on the same way, whatever the frames.
-  @world.step(steps_left: if @hand.is_holding() { steps_left } else { 1 })
+  @world.step(StepInFrame { steps_left, is_hand_holding: @hand.is_holding() })
   if edit @attempt is some(trying) {
     trying.step(@world)
     if trying.is_done() and @errands_done.add(trying.errand) {

@@ -3,10 +3,10 @@ import json { Json }
 import math { tau }
 import random
 import shading { Vec2, vec2 }
-import ./arranging
 import ./beads { Beads, capacity }
 import ./chamber
 import ./fitting
+import ./gliding { StepInFrame }
 import ./ladders { Ladder, most_ladders, rungs_each_way }
 import ./layouts { Layout }
 import ./material { Material }
@@ -24,7 +24,8 @@ pub const step_seconds: F32 = 1.0 / 60.0
 type RngState = (u64, u64, u64, u64) where it != (0, 0, 0, 0)
 
 // `phase` is how far the sound has got through its cycle, slowed down enough to watch. `timed` has
-// the rig and the ladders as they were when the timings were last worked out.
+// the rig and the ladders as they were when the timings were last worked out. It's a pair and not a
+// record, since a bench's text has it as one.
 pub type World {
   pub rig: Rig,
   pub readonly ladders: List<Ladder>,
@@ -123,20 +124,13 @@ pub spec fn World.looks_same_as(self, other: World) -> Bool {
     and identical(@beads, other.beads)
 }
 
-// `steps_left` counts this step and the others that come before the pointer can move again.
-pub fn World.step(edit self, steps_left: Int = 1) {
+pub fn World.step(edit self, in_frame: StepInFrame = StepInFrame {}) {
   @phase = (@phase + tau * 0.6 * step_seconds).floor_mod(tau)
-  for edit reflector in @rig.reflectors { arranging.glide(edit reflector, steps_left) }
+  for edit plate in @rig.reflectors { gliding.step(edit plate, in_frame) }
 
-  // An echo can hold a ladder short of its goal for good. The goal goes when the parts are moved,
-  // or it would pull the ladder off its row. A plate that's only finishing its glide doesn't count.
-  is_rearranged = @timed.0.arrived() != @rig.arrived()
-  for edit ladder in @ladders {
-    if is_rearranged { ladder.goal = none }
-    ladder.approach_goal()
-  }
-
-  if @timed.0 != @rig or @timed.1 != @ladders { @retime() }
+  (timed_rig, timed_ladders) = @timed
+  ladders.step(edit @ladders, is_rearranged: gliding.differ_on_arrival(timed_rig, @rig))
+  if timed_rig != @rig or timed_ladders != @ladders { @retime() }
   motion.step(edit @beads, @rig, step_seconds)
 }
 
