@@ -11,6 +11,7 @@ import ./picture/picture
 import ./session
 import ./shelving
 import ./toolbar
+import ./waves
 
 // Adding up the waves is most of a frame's work, and it's several times quicker as Wasm.
 const config = site.Config { wasm: ["site/src/motion", "site/src/traps"] }
@@ -52,7 +53,11 @@ task play {
     now = await Window.next_frame()
     steps = pace.steps_after((now - last_frame) / 1000, session.world.rig)
     last_frame = now
-    for steps_left in reverse 1..=steps { session.step(steps_left) }
+    for steps_left in reverse 1..=steps {
+      waves.step()
+      session.step(steps_left)
+    }
+
     graphics.resize_to_display(canvas)
     picture.draw(canvas)
   }

@@ -7,6 +7,8 @@ import ./keys
 import ./layouts { Layout }
 import ./session
 import ./shelving
+import ./visit
+import ./waves
 
 // A menu's button gets the focus as it closes, and would take the page's keys for itself.
 fn give_keys_back() { Window.focus("page") }
@@ -33,7 +35,7 @@ pub view Header() {
       >
         <Icon name={icons.sparkles}/>"Show"
       </button>
-      <button class="ghost" aria-pressed={session.shows_waves} on.click={session.toggle_waves()}>
+      <button class="ghost" aria-pressed={waves.are_shown} on.click={session.toggle_waves()}>
         <Icon name={icons.radio}/>"Waves"
       </button>
       <ErrandMenu/>
@@ -80,7 +82,7 @@ view ErrandMenu() {
   <menus.Menu class="ghost">
     view label() { <Icon name={icons.goal}/>"Errands" }
     for errand in Errand.all {
-      is_done = session.errands_done.has(errand)
+      is_done = visit.errands_done.has(errand)
       <menus.MenuItem on.click={pick_errand(errand)}>
         <Icon name={if is_done { icons.circle_check } else { icons.circle }}/>{errand.title}
         if is_done { <span class="sr-only">", done"</span> }
@@ -100,10 +102,10 @@ view Tally() {
 // These lie over the top of the chamber, so they take no room from it, and let a pointer through.
 pub view Troubles() {
   <div class="troubles" role="alert">
-    if session.opened_unreadable { <p>{keeping.unreadable_words}</p> }
-    if not session.is_bench_kept {
+    if visit.opened_unreadable { <p>{keeping.unreadable_words}</p> }
+    if not visit.is_bench_kept {
       <p>"The browser wouldn't keep this bench for your next visit."</p>
     }
-    if not session.are_ticks_kept { <p>"The browser wouldn't keep an errand's tick."</p> }
+    if not visit.are_ticks_kept { <p>"The browser wouldn't keep an errand's tick."</p> }
   </div>
 }

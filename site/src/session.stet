@@ -1,57 +1,32 @@
 // The page's state. The world is kept here and not on the GPU, so it outlasts the loss of one.
 import shading { Vec2, vec2 }
-import storage
 import ./bench { Bench }
 import ./chamber
 import ./errands { Attempt, Errand }
 import ./gliding { StepInFrame }
 import ./hand { Hand, Tool }
 import ./history { History }
-import ./keeping
 import ./layouts { Layout }
 import ./material { Material }
 import ./show { Show }
+import ./visit
+import ./waves
 import ./world { World }
 
-// A visit opens on the bench that was kept, if there's one that can be read.
-var kept = keeping.latest_bench()
-
-var opening: Bench = if @kept is :bench(found) {
-  found
-} else {
-  Bench { layout: :banks, world: World.stocked(:banks) }
-}
-
-pub var layout = @opening.layout
-pub var world = @opening.world
+pub var layout = visit.opening.layout
+pub var world = visit.opening.world
 pub var hand = Hand()
 
 // The show runs until the tinkerer takes over.
-pub var show: Show? = if @kept is :bench(_) { none } else { Show(@world) }
+pub var show: Show? = if visit.opens_with_show() { Show(@world) } else { none }
 
 // It asks her to drag a row, so that has to carry it, and no refusal may hide those words.
 tested claim if @show is not none { @hand.tool == :carry and not @hand.is_refused() }
 
-pub var attempt: Attempt? = @opening.attempt
+pub var attempt: Attempt? = visit.opening.attempt
 
 // An errand has to be done with the beads that it starts with.
 tested claim if @attempt is not none { @hand.tool != :pour }
-
-pub var errands_done = Set.of(keeping.ticks())
-
-live other_tabs = storage.watch(
-  keeping.tick_prefix,
-  on.outside_change: for errand in keeping.ticks() { @errands_done.add(errand) },
-)
-
-// These are put right by the next change that's kept.
-pub var opened_unreadable = @kept is :unreadable
-pub var is_bench_kept = true
-pub var are_ticks_kept = true
-
-// The picture fades from bands to waves as `wave_share` goes from 0.0 to 1.0.
-pub var shows_waves = false
-pub var wave_share: F32 = 0
 
 // This is true from a press of a ladder's key until the pointer moves.
 pub var is_keyed = false
@@ -74,11 +49,7 @@ fn begin_change() {
 }
 
 // Ends a change, an Undo or a Redo.
-fn keep() {
-  @opened_unreadable = false
-  @is_bench_kept = keeping.keep_bench(bench())
-  @are_ticks_kept = keeping.keep_ticks(@errands_done)
-}
+fn keep() { visit.keep(bench()) }
 
 fn end_gesture() {
   if @gesture.take() is some(:press(before)) and @hand.has_acted { @history.record(before) }
@@ -110,15 +81,12 @@ fn bring_back(wanted: Bench) {
 
 // `steps_left` is for this frame.
 pub fn step(steps_left: Int) {
-  @wave_share = shading.saturate(@wave_share + (if @shows_waves { 0.06 } else { -0.06 }))
   @hand.step(edit @world)
   if edit @show is some(running) { running.step(edit @world) }
   @world.step(StepInFrame { steps_left, is_hand_holding: @hand.is_holding() })
   if edit @attempt is some(trying) {
     trying.step(@world)
-    if trying.is_done() and @errands_done.add(trying.errand) {
-      @are_ticks_kept = keeping.keep_ticks(@errands_done)
-    }
+    if trying.is_done() { visit.tick(trying.errand) }
   }
 }
 
@@ -164,7 +132,7 @@ fn set_showing(is_showing: Bool) {
 
 pub fn toggle_waves() {
   end_arrow_keys()
-  @shows_waves = not @shows_waves
+  waves.toggle()
 }
 
 pub fn choose_tool(tool: Tool) {

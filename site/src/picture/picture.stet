@@ -4,6 +4,7 @@ import graphics { Frame }
 import shading { vec2 }
 import ../chamber
 import ../session
+import ../waves
 import ./bands { Strobe }
 import ./beadwork
 import ./cursor
@@ -13,7 +14,7 @@ import ./marks { Outline }
 
 pub fn draw(canvas: HTMLCanvasElement) {
   world = session.world
-  strobe = Strobe { phase: world.phase, wave_share: session.wave_share }
+  strobe = Strobe { phase: world.phase, wave_share: waves.share }
 
   var frame = Frame.new(canvas)
   pressures = bands.map_pressure(edit frame, world.rig)
