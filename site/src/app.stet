@@ -8,6 +8,7 @@ import ./keeping
 import ./keys
 import ./pace { Pace }
 import ./picture/picture
+import ./pointer
 import ./session
 import ./shelving
 import ./toolbar
@@ -71,11 +72,11 @@ view Page() {
         role="img"
         aria-label="A chamber in which tiny speakers hold rows of beads in midair, between glowing bands of sound."
         on.mount={@screen = element}
-        on.pointerdown={session.press(event)}
-        on.pointermove={session.move(event)}
-        on.pointerup={session.release(event)}
-        on.pointercancel={session.release(event)}
-        on.pointerleave={session.leave(event)}
+        on.pointerdown={pointer.press(event)}
+        on.pointermove={pointer.move(event)}
+        on.pointerup={pointer.release(event)}
+        on.pointercancel={pointer.release(event)}
+        on.pointerleave={pointer.leave(event)}
       ></canvas>
       if @has_gpu == false {
         <p class="alert">"This page needs a browser with WebGPU."</p>

@@ -1,25 +1,20 @@
 // The words and buttons around the chamber.
 import icons { Icon }
 import widgets/menus
+import ./actions { Action, perform }
+import ./changes
 import ./errands { Errand }
 import ./keeping
-import ./keys
 import ./layouts { Layout }
 import ./session
-import ./shelving
 import ./visit
 import ./waves
 
 // A menu's button gets the focus as it closes, and would take the page's keys for itself.
 fn give_keys_back() { Window.focus("page") }
 
-fn pick_layout(layout: Layout) {
-  session.start_over(layout)
-  give_keys_back()
-}
-
-fn pick_errand(errand: Errand) {
-  session.start_errand(errand)
+fn pick(chosen: Action) {
+  perform(chosen)
   give_keys_back()
 }
 
@@ -28,30 +23,26 @@ pub view Header() {
     <h1>"Beads on Silent Sound"</h1>
     <Tally/>
     <div class="row">
-      <button
-        class="ghost"
-        aria-pressed={session.show is not none}
-        on.click={session.toggle_show()}
-      >
+      <button class="ghost" aria-pressed={session.show is not none} on.click={perform(:show)}>
         <Icon name={icons.sparkles}/>"Show"
       </button>
-      <button class="ghost" aria-pressed={waves.are_shown} on.click={session.toggle_waves()}>
+      <button class="ghost" aria-pressed={waves.are_shown} on.click={perform(:waves)}>
         <Icon name={icons.radio}/>"Waves"
       </button>
       <ErrandMenu/>
       <menus.Select aria-label="Layout">
         view label() { {session.layout.label} }
         for layout in Layout.all {
-          <menus.Option selected={layout == session.layout} on.click={pick_layout(layout)}>
+          <menus.Option selected={layout == session.layout} on.click={pick(:layout(layout))}>
             {layout.label}
           </menus.Option>
         }
       </menus.Select>
       <UndoButtons/>
-      <button class="ghost" aria-haspopup="dialog" on.click={shelving.open()}>
+      <button class="ghost" aria-haspopup="dialog" on.click={perform(:shelf)}>
         <Icon name={icons.library}/>"Shelf"
       </button>
-      <button class="ghost icon" aria-label="How it works" on.click={keys.open_help()}>
+      <button class="ghost icon" aria-label="How it works" on.click={perform(:help)}>
         <Icon name={icons.info}/>
       </button>
     </div>
@@ -61,19 +52,19 @@ pub view Header() {
 // A button that's disabled can't keep the focus, so it goes to the page.
 view UndoButtons() {
   fn undo() {
-    session.undo()
-    if not session.history.can_undo() { give_keys_back() }
+    perform(:undo)
+    if not changes.history.can_undo() { give_keys_back() }
   }
 
   fn redo() {
-    session.redo()
-    if not session.history.can_redo() { give_keys_back() }
+    perform(:redo)
+    if not changes.history.can_redo() { give_keys_back() }
   }
 
-  <button class="ghost" disabled={not session.history.can_undo()} on.click={undo()}>
+  <button class="ghost" disabled={not changes.history.can_undo()} on.click={undo()}>
     <Icon name={icons.undo_2}/>"Undo"
   </button>
-  <button class="ghost" disabled={not session.history.can_redo()} on.click={redo()}>
+  <button class="ghost" disabled={not changes.history.can_redo()} on.click={redo()}>
     <Icon name={icons.redo_2}/>"Redo"
   </button>
 }
@@ -83,7 +74,7 @@ view ErrandMenu() {
     view label() { <Icon name={icons.goal}/>"Errands" }
     for errand in Errand.all {
       is_done = visit.errands_done.has(errand)
-      <menus.MenuItem on.click={pick_errand(errand)}>
+      <menus.MenuItem on.click={pick(:errand(errand))}>
         <Icon name={if is_done { icons.circle_check } else { icons.circle }}/>{errand.title}
         if is_done { <span class="sr-only">", done"</span> }
       </menus.MenuItem>

@@ -1,5 +1,6 @@
 // Undo and Redo. A tab with no GPU keeps still, which makes its test quick.
 import test_tabs { BrowserTab, css, open_tab, wait }
+import ./keys
 import ./viewer {
   choose_layout, drag, is_on, kept_bench, layout_name, open_chamber, open_still, point_at, press_at,
   start_errand, tally,
@@ -98,6 +99,16 @@ test "a run of arrow keys outlasts a pause, and is ended by anything else" {
   wait(1m)
   tab.press(key)
   if key == "?" { tab.click("Close") }
+  tab.press("down")
+  expect count_undos(tab) == changes
+}
+
+test "a run of arrow keys is ended by the shelf or a button, but not by a Redo that's ignored" {
+  tab = open_still()
+  (button, changes) = each(("", 1), ("Shelf", 2), ("Trap", 2), ("Waves", 2), ("How it works", 2))
+  tab.press("up")
+  if button == "" { tab.press("ctrl+shift+z") } else { tab.click(button) }
+  if tab.count(css("dialog")) > 0 { tab.click("Close") }
   tab.press("down")
   expect count_undos(tab) == changes
 }

@@ -1,24 +1,10 @@
 // The keyboard's shortcuts, and the help that lists them.
-import shading { vec2 }
 import widgets/dialog
 import widgets/shortcuts { Command }
-import ./hand { Tool }
+import ./actions { Action }
 import ./history { most_changes }
-import ./material { Material }
-import ./session
 import ./shelf { most_benches }
 import ./timing { steps_per_cycle }
-
-pub type Action =
-  | tool(Tool)
-  | jar(Material)
-  | nudge(x: Int, y: Int)
-  | next_ladder
-  | show
-  | waves
-  | undo
-  | redo
-  | help
 
 pub const commands: List<Command<Action>> = [
   Command { id: :tool(:carry), label: "Carry", keys: "c" },
@@ -44,27 +30,14 @@ pub const commands: List<Command<Action>> = [
 var listener = shortcuts.Listener()
 var shows_help = false
 
-pub fn open_help() {
-  session.end_arrow_keys()
-  @shows_help = true
-}
+pub fn open_help() { @shows_help = true }
 
 pub fn press(event: KeyEvent) {
   chosen = @listener.press(event, commands) else return
 
   // These switch something on and off, so a held key would make it flicker.
   if event.repeat and chosen is :show | :waves { return }
-  match chosen {
-    :tool(tool) => session.choose_tool(tool)
-    :jar(kind) => session.choose_jar(kind)
-    :nudge(x, y) => session.nudge_ladder(vec2(F32(x), F32(y)))
-    :next_ladder => session.choose_next_ladder()
-    :show => session.toggle_show()
-    :waves => session.toggle_waves()
-    :undo => session.undo()
-    :redo => session.redo()
-    :help => open_help()
-  }
+  actions.perform(chosen)
 }
 
 pub view Help() {

@@ -3,6 +3,7 @@ import browser
 import icons { Icon }
 import storage
 import widgets/dialog
+import ./actions
 import ./bench { Bench }
 import ./keeping
 import ./session
@@ -14,10 +15,7 @@ const bad_name_words = "A name needs 1 to {longest_name} characters."
 
 var is_open = false
 
-pub fn open() {
-  session.end_arrow_keys()
-  @is_open = true
-}
+pub fn open() { @is_open = true }
 
 pub view Shelf() {
   if @is_open { <ShelfDialog/> }
@@ -136,7 +134,7 @@ view ShelfDialog() {
 
   fn open_bench(id: Str) {
     wanted = keeping.shelved_bench(id) else return report(keeping.unreadable_words)
-    session.open_bench(wanted)
+    actions.perform(:bench(wanted))
     @is_open = false
   }
 

@@ -1,5 +1,6 @@
 // The tools under the chamber, and a line that says how to use the chosen one.
 import icons { Icon }
+import ./actions { perform }
 import ./arranging { most_reflectors, most_speakers }
 import ./errands { Attempt }
 import ./hand { Tool }
@@ -79,15 +80,15 @@ view ErrandButtons() {
   attempt = session.attempt else return
 
   if not attempt.is_done() {
-    <button class="link" on.click={session.start_errand(attempt.errand)}>"Try again"</button>
+    <button class="link" on.click={perform(:errand(attempt.errand))}>"Try again"</button>
   } else if attempt.errand.next() is some(next) {
-    <button class="link" on.click={session.start_errand(next)}>"Next errand"</button>
+    <button class="link" on.click={perform(:errand(next))}>"Next errand"</button>
   }
-  <button class="link" on.click={session.leave_errand()}>"Free play"</button>
+  <button class="link" on.click={perform(:free_play)}>"Free play"</button>
 }
 
 view ToolButton(tool: Tool, icon: icons.Drawing, label: Str) {
-  <button aria-pressed={session.hand.tool == tool} on.click={session.choose_tool(tool)}>
+  <button aria-pressed={session.hand.tool == tool} on.click={perform(:tool(tool))}>
     <Icon name={icon}/>{label}
   </button>
 }
@@ -97,7 +98,7 @@ view JarButton(kind: Material) {
   <button
     aria-pressed={session.hand.tool == :pour and session.hand.jar == kind}
     disabled={session.attempt is not none}
-    on.click={session.choose_jar(kind)}
+    on.click={perform(:jar(kind))}
   >
     <span class="bead bead-{kind.name}"></span>"Pour {kind.name}"
   </button>

@@ -3,6 +3,7 @@ import browser
 import graphics { Frame }
 import shading { vec2 }
 import ../chamber
+import ../pointer
 import ../session
 import ../waves
 import ./bands { Strobe }
@@ -32,7 +33,7 @@ pub fn draw(canvas: HTMLCanvasElement) {
 
 fn overlay() -> List<Outline> {
   var outlines = cursor.outlines(session.world, session.hand)
-  if session.is_keyed { outlines += cursor.keyed_ladder(session.world) }
+  if pointer.is_set_aside { outlines += cursor.keyed_ladder(session.world) }
   if session.show?.spout(session.world) is some(spout) {
     outlines += cursor.funnel(spout.at, spout.kind)
   }
