@@ -1,6 +1,8 @@
 // What the browser keeps between visits. Each thing has a key of its own, so that no write can harm
-// another, whichever tab makes it. Those that keep something return false if the browser won't.
-// The shelf and the ticks are in the area `:unsent`, which outlasts a crash of the browser.
+// another, whichever tab makes it. The browser may refuse any write. `keep_bench` and `keep_ticks`
+// then return false, and the three that change the shelf return `:failed`. Those three also decide
+// every other refusal, each just before it writes. The shelf and the ticks are in the area
+// `:unsent`, which outlasts a crash of the browser.
 import ./bench { Bench }
 import ./errands { Errand }
 import ./shelf { Entry }
@@ -151,7 +153,7 @@ pub fn rename(id: Str, name: Str) -> Renaming {
   entry = Entry.read(id, text).renamed(name)
   is_moving = entry.id != id
   if is_moving and Storage.get(:unsent, new_key) is some(there) {
-    return :taken(Entry.read(entry.id, there).name)
+    return :taken(Entry.read(entry.id, there).label.name)
   }
 
   if not Storage.set(:unsent, new_key, entry.written()) { return :failed }
@@ -164,8 +166,15 @@ pub fn rename(id: Str, name: Str) -> Renaming {
   :renamed
 }
 
-// `swapped` means that a different bench now has the name.
-pub type Unshelving = deleted | swapped | failed
+// Whether the bench that was agreed to is on a shelf, but no longer under the name that it had.
+spec fn has_moved(agreed: Entry, entries: [Entry]) -> Bool {
+  same = entries.filter(entry => entry.bench == agreed.bench and entry.rank() == agreed.rank())
+  same.size > 0 and every entry in same { entry.id != agreed.id }
+}
+
+// `renamed` means that the bench now has another name, and `swapped` that a different one has its
+// name.
+pub type Unshelving = deleted | renamed | swapped | failed
 
 pub fn unshelve(agreed: Entry) -> Unshelving {
   // It touches one name, and no bench but the one that was agreed to.
@@ -176,11 +185,15 @@ pub fn unshelve(agreed: Entry) -> Unshelving {
   }
 
   // It's refused only for these reasons.
+  claim (result is :renamed) == (last shelved returned all and has_moved(agreed, all))
   claim (result is :swapped)
-    == (last Storage.get returned found and not may_go(agreed.id, found, agreed))
+    == (result is not :renamed
+      and last Storage.get returned found
+      and not may_go(agreed.id, found, agreed))
   claim (result is :failed) == Storage.set returned false
   claim (result is :deleted) == Storage.set(:unsent, _, none) returned true
 
+  if agreed.is_renamed_in(shelved()) { return :renamed }
   key = shelf_key(agreed.id)
   if Storage.get(:unsent, key) is some(found) {
     if not Entry.read(agreed.id, found).is_same_bench_as(agreed) { return :swapped }

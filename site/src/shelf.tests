@@ -22,19 +22,26 @@ test "a new entry goes above the others, even if it replaces one" {
   var entries = List<Entry>()
   for name in ["B", "C", "A"] { entries.push(Entry(name, "", entries)) }
   entries[0] = Entry("b", "", entries)
-  expect newest_first(entries).map(entry => entry.name) == ["b", "A", "C"]
+  expect newest_first(entries).map(entry => entry.label.name) == ["b", "A", "C"]
 }
 
 test "an entry that's cut short keeps its name, or at worst that name in lower case" {
   text = Entry("Plate", "a bench", []).written()
-  expect Entry.read("plate", text.first_bytes(text.size - 3)).name == "Plate"
+  expect Entry.read("plate", text.first_bytes(text.size - 3)).label.name == "Plate"
   expect Entry.read("plate", text.first_bytes(5))
-    == Entry { id: "plate", name: "plate", number: 0, bench: "" }
+    == Entry { id: "plate", label: Label { name: "plate", number: 0 }, bench: "" }
 }
 
 test "an entry from before there was renaming still reads" {
   expect Entry.read("plate", `{"name":"Plate","number":7}` + "\na bench")
-    == Entry { id: "plate", name: "Plate", number: 7, bench: "a bench" }
+    == Entry { id: "plate", label: Label { name: "Plate", number: 7 }, bench: "a bench" }
+}
+
+test "an entry is written as its label on one line, and then its bench" {
+  plate = Entry("Plate", "a bench", [])
+  expect plate.written() == `{"name":"Plate","number":1}` + "\na bench"
+  expect plate.renamed("Dish").written()
+    == `{"name":"Dish","number":1,"first_id":"plate"}` + "\na bench"
 }
 
 test "a bench counts as renamed only while it's there under another id alone" {

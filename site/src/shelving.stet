@@ -57,7 +57,7 @@ view ShelfDialog() {
     while outcome is :taken(other) {
       @notice = ""
       if not await dialog.confirm(
-        "Replace “{other.name}”?",
+        "Replace “{other.label.name}”?",
         detail: lost_for_good,
         accept: "Replace",
         is_destructive: true,
@@ -80,7 +80,7 @@ view ShelfDialog() {
     skip if running
 
     if not await dialog.confirm(
-      "Delete “{entry.name}”?",
+      "Delete “{entry.label.name}”?",
       detail: lost_for_good,
       accept: "Delete",
       is_destructive: true,
@@ -88,13 +88,12 @@ view ShelfDialog() {
       return
     }
 
-    if entry.is_renamed_in(keeping.shelved()) {
-      return report("“{entry.name}” has been renamed in another tab, so it wasn't deleted.")
-    }
-
     match keeping.unshelve(entry) {
-      :deleted => report("Deleted “{entry.name}”.")
-      :swapped => report("A different bench is now called “{entry.name}”, so nothing was deleted.")
+      :deleted => report("Deleted “{entry.label.name}”.")
+      :renamed =>
+        report("“{entry.label.name}” has been renamed in another tab, so it wasn't deleted.")
+      :swapped =>
+        report("A different bench is now called “{entry.label.name}”, so nothing was deleted.")
       :failed => report("The browser wouldn't delete that bench.")
     }
   }
@@ -120,14 +119,14 @@ view ShelfDialog() {
     claim never uses Storage.set except [keeping.rename]
 
     name = shelf.name_from(wanted) else return refuse_name(bad_name_words)
-    if name == entry.name { return close_field(entry.id) }
+    if name == entry.label.name { return close_field(entry.id) }
     match keeping.rename(entry.id, name) {
       :renamed => {
         close_field(shelf.id_of(name))
-        report("Renamed “{entry.name}” to “{name}”.")
+        report("Renamed “{entry.label.name}” to “{name}”.")
       }
       :taken(other) => refuse_name("Another bench is already called “{other}”.")
-      :gone => report("“{entry.name}” has been renamed or deleted in another tab.")
+      :gone => report("“{entry.label.name}” has been renamed or deleted in another tab.")
       :failed => refuse_name("Renaming failed. The browser wouldn't keep that name.")
     }
   }
@@ -170,7 +169,7 @@ view ShelfDialog() {
           >
             if @renaming == entry.id {
               <NameField
-                name={entry.name}
+                name={entry.label.name}
                 on.confirm={rename(entry, value)}
                 on.cancel={close_field(entry.id)}
               />
@@ -187,20 +186,20 @@ view Row(entry: Entry, children: view(), on.open, on.rename, on.delete) {
 
   <li>
     <Thumbnail found={@found}/>
-    <b>{entry.name}</b>
+    <b>{entry.label.name}</b>
     <div class="actions">
-      <button aria-label="Open {entry.name}" on.click={on.open()}>"Open"</button>
+      <button aria-label="Open {entry.label.name}" on.click={on.open()}>"Open"</button>
       if @found is not none {
         <button
           id="rename-{entry.id}"
           class="ghost"
-          aria-label="Rename {entry.name}"
+          aria-label="Rename {entry.label.name}"
           on.click={on.rename()}
         >
           "Rename"
         </button>
       }
-      <button class="ghost" aria-label="Delete {entry.name}" on.click={on.delete()}>
+      <button class="ghost" aria-label="Delete {entry.label.name}" on.click={on.delete()}>
         "Delete"
       </button>
     </div>

@@ -1,16 +1,20 @@
-// Renaming as the browser's storage sees it. shelving.tests has the dialog.
+// Renaming, as the browser's storage sees it. What the page keeps is tested in visit.tests.
 import page { FakeStorage }
-import ./keeping { Renaming, rename, shelved }
-import ./shelf { Entry }
+import ./shelf { Label }
 
 with Storage = FakeStorage()
 
 fn put(name: Str, number: Int) {
-  entry = Entry { id: shelf.id_of(name), name, number, bench: "the bench of {name}" }
+  entry = Entry {
+    id: shelf.id_of(name),
+    label: Label { name, number },
+    bench: "the bench of {name}",
+  }
+
   expect Storage.set(:unsent, "shelf/{entry.id}", entry.written())
 }
 
-fn listed() -> List<(Text, Text)> { shelved().map(entry => (entry.name, entry.bench)) }
+fn listed() -> List<(Text, Text)> { shelved().map(entry => (entry.label.name, entry.bench)) }
 
 table Name | text: Str {
   a        | "a"
