@@ -10,7 +10,7 @@ import ./pace { Pace }
 import ./picture/picture
 import ./pointer
 import ./session
-import ./shelving
+import ./shelf_dialog
 import ./toolbar
 import ./waves
 
@@ -26,9 +26,9 @@ claim never uses Storage.set except [
   keeping.unshelve,
 ]
 
-claim never uses keeping.shelve except [shelving.ShelfDialog]
-claim never uses keeping.rename except [shelving.ShelfDialog]
-claim never uses keeping.unshelve except [shelving.ShelfDialog]
+claim never uses keeping.shelve except [shelf_dialog.ShelfDialog]
+claim never uses keeping.rename except [shelf_dialog.ShelfDialog]
+claim never uses keeping.unshelve except [shelf_dialog.ShelfDialog]
 
 var screen: HTMLCanvasElement? = none
 var has_gpu: Bool? = none
@@ -85,6 +85,6 @@ view Page() {
     </div>
     <toolbar.Toolbar/>
     <keys.Help/>
-    <shelving.Shelf/>
+    <shelf_dialog.Shelf/>
   </main>
 }

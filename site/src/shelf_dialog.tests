@@ -155,6 +155,16 @@ test "deleting asks first, takes only that bench, and leaves the focus on the sh
   expect notice(tab) == "Deleted “A”." and tab.is_focused(css(".benches"))
 }
 
+test "the shelf opens afresh, with no words, name or field left from the last time" {
+  tab = open_tab("/")
+  save(tab, "A")
+  rename(tab, "A", " ")
+  expect notice(tab) != "" and tab.count(field) == 1 and tab.value("Name") == "A"
+  tab.click("Close")
+  open_shelf(tab)
+  expect notice(tab) == "" and tab.count(field) == 0 and tab.value("Name") == ""
+}
+
 test "two tabs list each other's benches, newest first" {
   (first, second) = (open_tab("/"), open_tab("/"))
   save(first, "A")
