@@ -1,5 +1,6 @@
 import shading { vec2 }
-import ./hand { Hand, Tool }
+import ./hand { Tool }
+import ./player { Player }
 import ./rig { Reflector, Speaker }
 
 // Two banks with all the parts and beads that the chamber allows.
@@ -86,18 +87,18 @@ data Stroke { tool: Tool, from: (i8, i8), to: (i8, i8) }
 // Strokes reach well past the walls, and each ends in a burst of beads.
 test "whatever the hand does, the bench reads back" (strokes: List<Stroke>) {
   set_time_limit(8m)
-  var played = Bench { layout: :echo, world: World(:echo) }, hand = Hand()
+  var player = Player(World(:echo))
   for stroke in strokes.chunks(6).first() else [] {
     to = vec2(F32(stroke.to.0), F32(stroke.to.1))
-    hand.choose(stroke.tool)
-    hand.press(edit played.world, vec2(F32(stroke.from.0), F32(stroke.from.1)))
-    hand.move(edit played.world, to)
-    hand.release(edit played.world)
-    for _ in 0..5 { played.world.pour(:glass, to) }
-    expect played.is_possible()
-    for _ in 0..3 { played.world.step() }
+    player.press(stroke.tool, vec2(F32(stroke.from.0), F32(stroke.from.1)))
+    player.move(to)
+    player.release()
+    for _ in 0..5 { player.world.pour(:glass, to) }
+    expect Bench { layout: :echo, world: player.world }.is_possible()
+    player.wait(3)
   }
 
+  played = Bench { layout: :echo, world: player.world }
   expect read_back(played) == played
 }
 
