@@ -1,7 +1,9 @@
-import ./steering
+import ./ladders { Ladder }
 import ./layouts { Layout }
 import ./material { Material }
-import ./ladders { Ladder }
+import ./steering
+import ./watcher { Hundredths, let_run, pour_stream, scaled }
+import ./world { World, steps_per_second }
 
 fn run(edit beads: Beads, rig: Rig, seconds: Int) {
   for _ in 0..seconds * 60 { step(edit beads, rig, 1.0 / 60.0) }
@@ -74,4 +76,52 @@ test "a bead that's squeezed between two parallel plates slides on down" {
   beads.pour(:foam, vec2(-85.9, each(-7.0, 0.0, 4.7)), Vec2.zero())
   run(edit beads, Rig { reflectors: plates }, 3)
   expect is_in_tray(beads.all[0])
+}
+
+test "foam that's pinched in a narrow V under glass isn't pushed through a plate" {
+  var world = World(:empty)
+  for top in [vec2(-4, -40), vec2(4, -40)] {
+    world.rig.reflectors.push(Reflector { from: top, to: vec2(0, 30) })
+  }
+
+  pour_stream(edit world, List.filled(10, :foam), vec2(0, -35))
+  pour_stream(edit world, List.filled(30, :glass), vec2(0, -35))
+  let_run(edit world, 3)
+  expect world.beads.all.count(bead => bead.at.y > 30) == 0
+}
+
+fn passes_through(plate: Reflector, from: Vec2, to: Vec2) -> Bool {
+  (span, path) = (plate.to - plate.from, to - from)
+  span.cross(from - plate.from) * span.cross(to - plate.from) < 0
+    and path.cross(plate.from - from) * path.cross(plate.to - from) < 0
+}
+
+// The plates make a V of any width and lean, which a third may divide. The light beads go in first.
+test "no bead passes through a plate that's standing still, whatever lies on it" (
+  lean: Hundredths,
+  width: Hundredths,
+  divider: Hundredths?,
+  left_out: Hundredths,
+  kinds: (Material, Material),
+) {
+  set_time_limit(4m)
+  var world = World(:empty)
+  (mouth, half) = (vec2(scaled(lean, 20), -40), 4 + scaled(width, 20).abs())
+  var tops: List<F32> = [-half, half]
+  if divider is some(share) { tops.push(scaled(share, half)) }
+  for top in tops {
+    world.rig.reflectors.push(Reflector { from: mouth + vec2(top, 0), to: vec2(0, 30) })
+  }
+
+  for frame in 0..6 * steps_per_second {
+    if frame % 3 == 0 and frame / 3 < 100 - left_out.abs() {
+      world.pour(if frame < 30 { kinds.0 } else { kinds.1 }, mouth - vec2(0, 4))
+    }
+
+    before = world.beads.all.map(bead => bead.at)
+    world.step()
+    for index, bead in world.beads.all {
+      expect not world.rig.reflectors.any(plate => passes_through(plate, before[index], bead.at))
+    }
+  }
 }
