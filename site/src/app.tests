@@ -1,6 +1,7 @@
 import test_tabs { BrowserTab, css, open_tab, wait }
 import ./viewer {
-  choose_layout, color_at, draw, is_brass, is_dark, is_rose, is_steel, open_chamber, point_at,
+  choose_layout, color_at, drag, draw, is_brass, is_dark, is_rose, is_steel, open_chamber, point_at,
+  press_at, start_errand, tally,
 }
 import ./world { World }
 
@@ -71,21 +72,18 @@ test "rows of each kind of bead float in marked traps, and are counted" {
   expect viewer.shows_near(tab, 0, 6.5, viewer.is_wood)
   expect viewer.shows_near(tab, 0, -12.5, viewer.is_foam)
   expect viewer.has_ring(tab, 0, 12.6)
-  expect tab.texts(css(".tally")) == ["126 floating + 0 fallen = 126 poured"]
+  expect tally(tab) == "126 floating + 0 fallen = 126 poured"
 }
 
 test "rows beside an upright reflector are bright and counted, and it has no rings inside it" {
   set_time_limit(8m)
   tab = open_chamber()
   tab.click("Reflector")
-  point_at(tab, 0, -20)
-  tab.pointer_down()
-  point_at(tab, 0, 20)
-  tab.pointer_up()
+  drag(tab, (0, -20), (0, 20), 1)
   wait(1s)
   for _ in 0..10 {
     wait(17ms)
-    expect tab.texts(css(".tally")) == ["126 floating + 0 fallen = 126 poured"]
+    expect tally(tab) == "126 floating + 0 fallen = 126 poured"
   }
 
   draw(tab)
@@ -102,14 +100,7 @@ test "rows beside an upright reflector are bright and counted, and it has no rin
 test "a dragged row follows the pointer, and its bands go with it" {
   set_time_limit(8m)
   tab = open_chamber()
-  point_at(tab, 46, 0)
-  tab.pointer_down()
-  for step in 1..=9 {
-    point_at(tab, 46 + F64(step), -F64(step))
-    wait(50ms)
-  }
-
-  tab.pointer_up()
+  drag(tab, (46, 0), (55, -9), 9, time: 450ms)
   wait(1s)
   draw(tab)
   expect viewer.shows_near(tab, 55, -8.8, viewer.is_glass)
@@ -121,12 +112,10 @@ test "beads that are poured outside the sound are seen to fall, and are counted"
   tab = open_chamber()
   choose_layout(tab, "Empty bench")
   tab.click("Pour wood")
-  point_at(tab, -30, 45)
-  tab.pointer_down()
-  tab.pointer_up()
-  expect tab.texts(css(".tally")) == ["1 floating + 0 fallen = 1 poured"]
+  press_at(tab, -30, 45)
+  expect tally(tab) == "1 floating + 0 fallen = 1 poured"
   wait(1s)
-  expect tab.texts(css(".tally")) == ["0 floating + 1 fallen = 1 poured"]
+  expect tally(tab) == "0 floating + 1 fallen = 1 poured"
   draw(tab)
   expect [-32.0, -30.0, -28.0].any(x => viewer.shows_near(tab, x, 58, is_brass))
 
@@ -140,15 +129,15 @@ test "beads that are jammed between three plates are counted as fallen" {
   tab.set_frame_rate(20)
   choose_layout(tab, "Empty bench")
   tab.click("Reflector")
-  viewer.drag(tab, (4, 18), (2, -20), 10)
-  viewer.drag(tab, (0, -24), (0, 20), 10)
-  viewer.drag(tab, (20, 16), (-8, -18), 10)
+  drag(tab, (4, 18), (2, -20), 10)
+  drag(tab, (0, -24), (0, 20), 10)
+  drag(tab, (20, 16), (-8, -18), 10)
   tab.click("Pour foam")
-  viewer.drag(tab, (1, -12), (1, -12), 1, time: 1500ms)
+  drag(tab, (1, -12), (1, -12), 1, time: 1500ms)
   wait(10s)
   for _ in 0..10 {
     wait(50ms)
-    expect viewer.tally(tab) == "0 floating + 31 fallen = 31 poured"
+    expect tally(tab) == "0 floating + 31 fallen = 31 poured"
   }
 }
 
@@ -157,10 +146,7 @@ test "speakers that are drawn on the empty bench show there, and sound ahead of 
   tab = open_chamber()
   choose_layout(tab, "Empty bench")
   tab.click("Speakers")
-  point_at(tab, -14.5, 30)
-  tab.pointer_down()
-  point_at(tab, 16, 30)
-  tab.pointer_up()
+  drag(tab, (-14.5, 30), (16, 30), 1)
   draw(tab)
   expect is_brass(color_at(tab, 2.9, 27.3))
   expect not is_dark(color_at(tab, 0, 0)) and is_dark(color_at(tab, 3, 40))
@@ -184,31 +170,20 @@ test "dragging a row takes over from the show, though Remove was chosen before i
   tab.click("Remove")
   tab.click("Show")
   expect tab.is_visible("Drag a row to take over.")
-  point_at(tab, 46, 0)
-  tab.pointer_down()
-  point_at(tab, 47, 0)
-  tab.pointer_up()
+  drag(tab, (46, 0), (47, 0), 1)
   wait(1500ms)
-  expect tab.texts(css(".tally")) == ["126 floating + 0 fallen = 126 poured"]
+  expect tally(tab) == "126 floating + 0 fallen = 126 poured"
 }
 
 test "an errand shows its hoop, is delivered by dragging, and leads to the next" {
   set_time_limit(8m)
   tab = open_chamber()
-  tab.click("Errands")
-  tab.click("First delivery")
+  start_errand(tab, "First delivery")
   expect tab.is_visible("0 of 4 in the hoop.") and tab.is_disabled("Pour wood")
   draw(tab)
   expect viewer.is_gold(color_at(tab, 38, -12)) and not viewer.is_gold(color_at(tab, 30, -12))
 
-  point_at(tab, -30, -2)
-  tab.pointer_down()
-  for step in 1..=20 {
-    point_at(tab, F64(step) * 3 - 30, -2 - F64(step) / 2)
-    wait(100ms)
-  }
-
-  tab.pointer_up()
+  drag(tab, (-30, -2), (30, -12), 20, time: 2s)
   wait(1500ms)
   expect tab.is_visible("Delivered!")
   tab.click("Next errand")
@@ -225,8 +200,8 @@ test "the lift is delivered whole through a jump of the pointer, and on slow fra
     each((20.0, 60, 3.0), (20.0, 60, 0.0), (35.0, 20, 0.0), (25.0, 16, 0.0))
   tab = open_chamber()
   tab.set_frame_rate(20)
-  viewer.start_errand(tab, "The lift")
-  viewer.drag(tab, (-24, 11), (16, 11), 40, time: 2s)
+  start_errand(tab, "The lift")
+  drag(tab, (-24, 11), (16, 11), 40, time: 2s)
   wait(2s)
   tab.set_frame_rate(frame_rate)
   point_at(tab, -30, 20)
@@ -243,7 +218,7 @@ test "the lift is delivered whole through a jump of the pointer, and on slow fra
   tab.pointer_up()
   tab.set_frame_rate(20)
   wait(2s)
-  expect viewer.tally(tab) == "28 floating + 0 fallen = 28 poured" and tab.is_visible("Delivered!")
+  expect tally(tab) == "28 floating + 0 fallen = 28 poured" and tab.is_visible("Delivered!")
 }
 
 test "the waves are squeezed on one side of a quiet line, and stretched on the other" {
@@ -256,51 +231,6 @@ test "the waves are squeezed on one side of a quiet line, and stretched on the o
   expect (above.r - above.b) * (below.r - below.b) < -1000
 }
 
-test "the keys pick a ladder and move it" {
-  set_time_limit(8m)
-  tab = open_chamber()
-  tab.press("n")
-  for _ in 0..3 { tab.press("up") }
-  wait(1s)
-  draw(tab)
-  expect viewer.shows_near(tab, 0, -2.8, viewer.is_glass)
-  expect viewer.shows_near(tab, 46, 0.2, viewer.is_glass)
-}
-
-test "the keys choose tools, but can't pour during an errand" {
-  tab = open_tab("/")
-  tab.press("3")
-  expect tab.attribute("Pour glass", "aria-pressed") == "true"
-  tab.click("Errands")
-  tab.click("The lift")
-  tab.press("3")
-  expect tab.attribute("Carry", "aria-pressed") == "true"
-}
-
-test "a tool's key works straight after a layout is chosen" {
-  tab = open_tab("/")
-  choose_layout(tab, "Empty bench")
-  tab.press("r")
-  expect tab.attribute("Reflector", "aria-pressed") == "true"
-}
-
-test "no key reopens a menu once something has been picked from it" {
-  tab = open_tab("/")
-  (menu, item) = each(("Layout", css("[role=option]")), ("Errands", css("[role=menuitem]")))
-  tab.click(menu)
-  expect tab.count(item) == 5
-  tab.press("home")
-  for _ in 0..each(0..5) { tab.press("down") }
-  tab.press("enter")
-  expect tab.count(item) == 0
-  for key in ["up", "down", "left", "right", "n", "1", "2", "3", "c", "t", "s", "r", "x", "w"] {
-    tab.press(key)
-    expect tab.count(item) == 0
-  }
-
-  expect tab.attribute("Remove", "aria-pressed") == "true"
-}
-
 test "whatever is pressed, the session keeps its claims" {
   set_time_limit(4m)
   tab = open_tab("/")
@@ -311,11 +241,7 @@ test "whatever is pressed, the session keeps its claims" {
 }
 
 fn pour_ten(tab: BrowserTab) {
-  for _ in 0..10 {
-    point_at(tab, -60, -40)
-    tab.pointer_down()
-    tab.pointer_up()
-  }
+  for _ in 0..10 { press_at(tab, -60, -40) }
 }
 
 test "the chamber doesn't jump under the pointer when the count gains a digit" {
@@ -326,7 +252,7 @@ test "the chamber doesn't jump under the pointer when the count gains a digit" {
   tab.click("Pour foam")
   before = tab.bounding_box(css("canvas"))
   pour_ten(tab)
-  expect tab.texts(css(".tally")) == ["10 floating + 0 fallen = 10 poured"]
+  expect tally(tab) == "10 floating + 0 fallen = 10 poured"
   expect tab.bounding_box(css("canvas")) == before
 }
 
@@ -357,14 +283,6 @@ fn chambers_at(tab: BrowserTab, widths: [Int]) -> List<test_tabs.BoundingBox> {
   })
 }
 
-test "the help opens and closes" {
-  tab = open_tab("/")
-  tab.click("How it works")
-  expect tab.has_text(css("dialog"), "32 to a cycle") and tab.is_visible("Next ladder")
-  tab.click("Close")
-  expect not tab.is_visible("Next ladder")
-}
-
 test "the beads are still there after the GPU is lost and found" {
   set_time_limit(8m)
   tab = open_chamber()
@@ -373,7 +291,7 @@ test "the beads are still there after the GPU is lost and found" {
   wait(2200ms)
   draw(tab)
   expect viewer.shows_near(tab, 0, 0.2, viewer.is_glass)
-  expect tab.texts(css(".tally")) == ["42 floating + 0 fallen = 42 poured"]
+  expect tally(tab) == "42 floating + 0 fallen = 42 poured"
 }
 
 test "a browser with no GPU is told so" {

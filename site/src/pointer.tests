@@ -1,6 +1,8 @@
 // Fingers, and more than one pointer at a time.
 import test_tabs { BrowserTab, css, wait }
-import ./viewer { draw, finger_down, finger_move, is_glass, open_on_tablet, point_at, shows_near }
+import ./viewer {
+  draw, finger_down, finger_move, is_glass, open_on_tablet, point_at, press_at, shows_near, tally,
+}
 
 with test_tabs
 
@@ -39,7 +41,7 @@ test "a finger carries a row, and a second one can't take it, tug it or drop it"
   wait(1s)
   draw(tab)
   expect shows_near(tab, 55, -8.8, is_glass) and shows_near(tab, -46, 0.2, is_glass)
-  expect tab.texts(css(".tally")) == ["126 floating + 0 fallen = 126 poured"]
+  expect tally(tab) == "126 floating + 0 fallen = 126 poured"
 }
 
 test "only the first finger pours, and for just as long as it's down" {
@@ -86,8 +88,6 @@ test "the mouse and a finger take turns, even if the mouse lets go outside the c
 
   finger_down(tab, 1, -30, 0)
   before = poured(tab)
-  point_at(tab, 30, 0)
-  tab.pointer_down()
-  tab.pointer_up()
+  press_at(tab, 30, 0)
   expect poured(tab) == before and poured_in_half_a_second(tab) == 10
 }

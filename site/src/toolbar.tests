@@ -1,22 +1,18 @@
 // The line under the tools, as a sixth ladder is refused.
 import test_tabs { BrowserTab, css, open_tab, role, wait }
 import ./errands { Errand }
-import ./viewer { choose_layout, draw, is_foam, point_at, shows_near }
+import ./viewer {
+  choose_layout, draw, is_foam, is_on, point_at, press_at, shows_near, start_errand, tally,
+}
 
 with test_tabs
 
 const refusal = "All five ladders are in use. Remove one first."
 
-fn press(tab: BrowserTab, x: F64, y: F64) {
-  point_at(tab, x, y)
-  tab.pointer_down()
-  tab.pointer_up()
-}
-
 fn pour(tab: BrowserTab, x: F64, y: F64, count: Int) {
   tab.click("Pour foam")
   for _ in 0..count {
-    press(tab, x, y)
+    press_at(tab, x, y)
     wait(50ms)
   }
 }
@@ -24,8 +20,8 @@ fn pour(tab: BrowserTab, x: F64, y: F64, count: Int) {
 // Adds two ladders to those of Two banks, and leaves Trap in the hand.
 fn add_two_ladders(tab: BrowserTab) {
   tab.click("Trap")
-  press(tab, -23, -20)
-  press(tab, 23, 20)
+  press_at(tab, -23, -20)
+  press_at(tab, 23, 20)
 }
 
 fn open_full_bench() -> BrowserTab {
@@ -41,17 +37,16 @@ fn open_full_bench() -> BrowserTab {
 fn open_refused() -> BrowserTab {
   tab = open_tab("/")
   add_two_ladders(tab)
-  press(tab, 70, -30)
+  press_at(tab, 70, -30)
   expect is_refusing(tab)
   tab
 }
 
 // Starts an errand, and adds four ladders to its one.
 fn fill_errand(tab: BrowserTab, errand: Errand) {
-  tab.click("Errands")
-  tab.click(errand.title)
+  start_errand(tab, errand.title)
   tab.click("Trap")
-  for (x, y) in [(-70.0, -30.0), (0.0, 30.0), (70.0, 30.0), (70.0, -30.0)] { press(tab, x, y) }
+  for (x, y) in [(-70.0, -30.0), (0.0, 30.0), (70.0, 30.0), (70.0, -30.0)] { press_at(tab, x, y) }
 }
 
 // What's seen and what's heard have to agree.
@@ -65,14 +60,14 @@ test "a sixth ladder is refused in words, and the beads stay up" {
   set_time_limit(8m)
   tab = open_full_bench()
   tab.click("Trap")
-  tally = tab.texts(css(".tally"))
+  before = tally(tab)
   point_at(tab, 70, -30)
   tab.pointer_down()
   expect is_refusing(tab)
   point_at(tab, 60, 0)
   tab.pointer_up()
   wait(5s)
-  expect tab.texts(css(".hint")) == [refusal] and tab.texts(css(".tally")) == tally
+  expect tab.texts(css(".hint")) == [refusal] and tally(tab) == before
   draw(tab)
   expect shows_near(tab, -23, -19.9, is_foam) and shows_near(tab, 23, 20.1, is_foam)
 }
@@ -83,9 +78,9 @@ test "Carry is refused a stray bead in the same words, but still takes a row" {
   add_two_ladders(tab)
   pour(tab, -62, -14, 1)
   tab.click("Carry")
-  press(tab, -62, -14)
+  press_at(tab, -62, -14)
   expect tab.texts(css(".hint")) == [refusal]
-  press(tab, -23, -20)
+  press_at(tab, -23, -20)
   expect not is_refusing(tab)
 }
 
@@ -94,24 +89,24 @@ test "a refused press stops the show, as any press does" {
   add_two_ladders(tab)
   pour(tab, -62, -14, 1)
   tab.click("Show")
-  expect tab.attribute("Show", "aria-pressed") == "true"
-  press(tab, -62, -14)
-  expect is_refusing(tab) and tab.attribute("Show", "aria-pressed") == "false"
+  expect is_on(tab, "Show")
+  press_at(tab, -62, -14)
+  expect is_refusing(tab) and not is_on(tab, "Show")
 }
 
 test "once a ladder is removed, there's room for another" {
   tab = open_refused()
   tab.click("Remove")
   expect tab.texts(css(".hint")) == ["Press a ladder or a reflector, or sweep over speakers."]
-  press(tab, 23, 20)
+  press_at(tab, 23, 20)
   tab.click("Trap")
-  press(tab, 70, -30)
+  press_at(tab, 70, -30)
   expect not is_refusing(tab)
 
   // There are five again, and one of them is at (70, -30).
-  press(tab, 23, 20)
+  press_at(tab, 23, 20)
   expect is_refusing(tab)
-  press(tab, 70, -30)
+  press_at(tab, 70, -30)
   expect not is_refusing(tab)
 }
 
@@ -121,15 +116,12 @@ test "the refusal goes at the next press, or when a tool, layout, errand or show
   set_time_limit(4m)
   tab = open_refused()
   match Choice.all[each(0..7)] {
-    :press => press(tab, -46, 11)
+    :press => press_at(tab, -46, 11)
     :same_tool => tab.click("Trap")
     :jar => tab.click("Pour wood")
     :key => tab.press("up")
     :layout => choose_layout(tab, "Two banks")
-    :errand => {
-      tab.click("Errands")
-      tab.click("The lift")
-    }
+    :errand => start_errand(tab, "The lift")
     :show => tab.click("Show")
   }
 
@@ -140,7 +132,7 @@ test "the refusal outlasts the pointer's leaving, the waves, the help and anothe
   tab = open_refused()
   for label in ["Waves", "How it works", "Close"] { tab.click(label) }
   expect is_refusing(tab)
-  press(tab, -46, 13)
+  press_at(tab, -46, 13)
   expect is_refusing(tab)
 }
 
@@ -155,7 +147,7 @@ test "an errand shows the refusal beside its buttons, and Try again clears it" {
   tab.resize(each(320, 960), 720)
   fill_errand(tab, :first)
   expect not is_refusing(tab)
-  press(tab, 0, -30)
+  press_at(tab, 0, -30)
   expect is_refusing(tab) and not tab.is_visible("0 of 4 in the hoop.")
   expect tab.is_visible("Free play")
   tab.click("Try again")
@@ -165,7 +157,7 @@ test "an errand shows the refusal beside its buttons, and Try again clears it" {
 test "neither a key that can't pour nor Free play clears the refusal" {
   tab = open_tab("/")
   fill_errand(tab, :first)
-  press(tab, 0, -30)
+  press_at(tab, 0, -30)
   tab.press("1")
   tab.click("Free play")
   expect tab.texts(css(".hint")) == [refusal]
@@ -184,7 +176,7 @@ test "at any width, the chamber keeps its place and size as the refusal comes an
   for width in [320, 360, 480, 640, 641, 660, 700, 800, 960] {
     tab.resize(width, 720)
     before = tab.bounding_box(css("canvas"))
-    press(tab, 0, -30)
+    press_at(tab, 0, -30)
     expect is_refusing(tab) and tab.bounding_box(css("canvas")) == before
     expect not tab.overflows_horizontally(css("html"))
     line = tab.bounding_box(css(".hint"))

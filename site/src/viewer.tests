@@ -138,7 +138,20 @@ pub fn tally(tab: BrowserTab) -> Text { tab.texts(css(".tally")).join("") }
 pub fn layout_name(tab: BrowserTab) -> Text { tab.texts(css("[aria-label=Layout]")).join("") }
 
 pub fn is_on(tab: BrowserTab, button: Str) -> Bool {
-  tab.attribute(button, "aria-pressed") == "true"
+  pressed = tab.attribute(button, "aria-pressed")
+  expect pressed == "true" or pressed == "false"
+  pressed == "true"
+}
+
+// Goes back as far as Undo will.
+pub fn count_undos(tab: BrowserTab) -> Int {
+  var count = 0
+  while tab.is_enabled("Undo") {
+    tab.click("Undo")
+    count += 1
+  }
+
+  count
 }
 
 // The errands that are ticked in their menu.

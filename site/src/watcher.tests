@@ -24,6 +24,7 @@ pub fn pour_stream(edit world: World, kinds: [Material], at: Vec2, steps_between
 pub fn expect_steady(edit world: World, floating: Int, fallen: Int) {
   for _ in 0..2 * steps_per_second {
     world.step()
-    expect (world.beads.floating, world.beads.fallen, world.beads.poured) == (floating, fallen, floating + fallen)
+    expect (world.beads.floating, world.beads.fallen, world.beads.poured)
+      == (floating, fallen, floating + fallen)
   }
 }
