@@ -8,9 +8,9 @@ import ./beads { Bead }
 import ./chamber { is_in_air }
 import ./errands { Attempt }
 import ./gliding
+import ./ladders { Ladder, most_ladders }
 import ./layouts { Layout }
 import ./rig { Reflector, Rig }
-import ./ladders { Ladder, most_ladders }
 import ./world { World }
 
 // In millimeters a second. Nothing makes a bead this fast, and a faster one could jump a wall.

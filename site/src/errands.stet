@@ -1,10 +1,10 @@
 // Small puzzles. Each sets up the chamber, and asks for some beads to be held inside a hoop.
 import json { Json }
 import shading { Vec2, vec2 }
+import ./ladders { Ladder }
 import ./layouts { Layout }
 import ./material { Material }
 import ./rig { Reflector }
-import ./ladders { Ladder }
 import ./world { World, steps_per_second }
 
 pub const hoop_radius: F32 = 8

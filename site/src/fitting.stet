@@ -1,9 +1,9 @@
 // Timings can't put a trap just anywhere, or any way up. This fits a ladder to what the rig can do.
 import shading { Vec2, vec2 }
 import ./chamber
+import ./ladders { Ladder }
 import ./rig { Rig }
 import ./sound { Sound }
-import ./ladders { Ladder }
 
 pub fn fitted(ladder: Ladder, rig: Rig) -> Ladder {
   voices = rig.speakers.map(speaker => sound.listen([speaker], rig.reflectors, ladder.at))

@@ -1,8 +1,8 @@
 // What the browser keeps between visits. Each thing has a key of its own, so that no write can harm
 // another, whichever tab makes it. The browser may refuse any write. `keep_bench` and `keep_ticks`
-// then return false, and the three that change the shelf return `:failed`. Those three also decide
-// every other refusal, each just before it writes. The shelf and the ticks are in the area
-// `:unsent`, which outlasts a crash of the browser.
+// then return false, and the three that change the shelf return `:failed`. Those three also decide,
+// just before they write, whether what's on the shelf stands in their way. The shelf and the ticks
+// are in the area `:unsent`, which outlasts a crash of the browser.
 import ./bench { Bench }
 import ./errands { Errand }
 import ./shelf { Entry }

@@ -1,8 +1,8 @@
 // Arrangements to start from.
 import math { tau }
 import shading { Vec2, direction, vec2 }
-import ./rig { Reflector, Rig, Speaker, speaker_spacing }
 import ./ladders { Ladder }
+import ./rig { Reflector, Rig, Speaker, speaker_spacing }
 
 pub table Layout | label: Str {
   banks          | "Two banks"

@@ -4,9 +4,9 @@ import ./actions { perform }
 import ./arranging { most_reflectors, most_speakers }
 import ./errands { Attempt }
 import ./hand { Tool }
+import ./ladders { most_ladders }
 import ./material { Material }
 import ./session
-import ./ladders { most_ladders }
 
 table hint(tool: Tool) -> Text {
   :carry     => "Drag a row to carry it. Heavy beads fall out if you hurry."

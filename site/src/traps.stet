@@ -3,12 +3,12 @@
 import shading { Vec2, vec2 }
 import ./beads { Bead }
 import ./chamber
+import ./ladders { Ladder }
 import ./material { Material }
 import ./motion { bead_radius, limited }
 import ./rig { Rig, plate_radius }
 import ./safety { Reading, SafeTrap }
 import ./sound { force_at }
-import ./ladders { Ladder }
 import ./world { step_seconds, steps_per_second }
 
 // This bounds the work when beads are strewn all over the chamber.

@@ -2,8 +2,8 @@
 import shading { Rgba, Vec2, rgb, vec2 }
 import ../chamber
 import ../hand { Hand }
-import ../material { Material }
 import ../ladders { rungs_each_way }
+import ../material { Material }
 import ../targets { Target, half_row }
 import ../world { World }
 import ./beadwork
