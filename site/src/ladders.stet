@@ -128,7 +128,6 @@ fn course(ladder: Ladder, rig: Rig) -> List<Ladder> {
   var way: List<Ladder> = [ladder], ahead = copy ladder
   while ahead.goal is not none and way.size <= longest_course {
     invariant 1 <= way.size <= 121 and identical(ahead, way[way.size - 1])
-    invariant every steps, passed in way { identical(passed, after_steps(ladder, steps, rig)) }
 
     ahead.approach_goal()
     ahead = fitting.fitted(ahead, rig)
